@@ -1,0 +1,24 @@
+# Notes
+
+## Open questions
+SPEC.md is a short brief, so these were decided without the owner.
+
+- **Is a budget a limit on growth or on size?** On growth: the bytes that a team may add between the
+  two releases. The new release's ownership list gives it.
+- **Who are a shared payload's "users"?** Features. Each pays an equal share, however many of its
+  resources point at the payload. So a team with two such features pays two shares.
+- **What about a resource that's renamed and edited in the same release?** Nothing ties its two
+  versions together, so it shows as one removal and one addition. The teams' totals are the same
+  either way.
+- **What about a resource that nobody owns?** It's charged to a team called `(unowned)`, whose
+  budget is 0, so that leaving a resource off the list can't get growth past the budgets.
+
+## Rules that must always hold
+1. The teams' shares plus overhead add up to the file's exact size.
+2. The teams' changes plus the change in overhead add up to the file's exact growth, and the reasons
+   given for a team add up to that team's growth.
+3. A resource that was only renumbered never counts as new, and nor does one that was only renamed.
+4. What removing a feature would save never includes bytes that another feature still uses.
+5. Features that share some bytes pay equal shares of them, to within a byte, and nobody else pays
+   for them.
+6. A damaged bundle, or a name list from another build, is refused and never guessed at.
