@@ -1,0 +1,23 @@
+# File formats
+
+## The bundle
+Every number is an unsigned little-endian 32-bit integer. These sections follow one another, and the
+file ends with the last one.
+
+| Section | What it holds |
+|-|-|
+| Header | `RSB1`, the build number, the alignment (a power of two), and the numbers of payloads, of strings and of entries in the top table |
+| Payloads | For each, its size and then its bytes. The header and each payload are followed by zeros up to a multiple of the alignment |
+| String pool | For each string, its size and then its bytes, in UTF-8 |
+| Top table | Its entries |
+
+An entry has three numbers: an id that no other entry has, a tag and a value.
+
+| Tag | The entry is | Its value is |
+|-|-|-|
+| 0 | a table | how many entries it holds. They come right after it, and tables nest up to 64 deep |
+| 1 | a resource | the position of its payload, from 0 |
+| 2 | a resource | the position of its string in the pool, from 0 |
+| 3 | a resource that's an alias | the id of an entry with tag 1 or 2, in any table |
+
+Any number of entries may point at the same payload, string or entry.

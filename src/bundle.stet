@@ -1,0 +1,192 @@
+// Reads a bundle, as FORMAT.md describes it, and cuts it into parts that cover every byte once.
+import sha256
+
+pub const magic = "RSB1"
+pub const max_table_depth = 64
+
+// An entry's tag is the position of its case here.
+pub type Tag = nested_table | payload | string | alias
+
+pub table Kind | label: Str {
+  header       | "header"
+  padding      | "padding"
+  table_entry  | "table"
+  entry        | "entry"
+  string       | "string"
+  payload      | "payload"
+}
+
+// A run of bytes that is paid for as a whole. A payload or a string includes its size field.
+pub data Part { kind: Kind, size: Size }
+
+// What a resource holds. Two resources hold the same bytes if their Contents are equal.
+pub data Content { size: Size, digest: [u8; 32] }
+
+// `parent` is a position in `Bundle.tables`, or none for the top table.
+pub data Table { id: u32, parent: Size? }
+
+pub data Resource {
+  id: u32,
+  parent: Size?,
+  content: Content,
+  // The positions in `Bundle.parts` of all that's read to load it: its own entry, its target's
+  // entry if it's an alias, and last its payload or string.
+  parts: List<Size>,
+}
+
+pub type Bundle {
+  pub readonly build: u32,
+  pub readonly size: Size,
+  pub readonly parts: List<Part>,    // These are in the file's order.
+  pub readonly tables: List<Table>,  // A table comes after its parent.
+  pub readonly resources: List<Resource>,
+}
+  claim @parts.sum(part => part.size) == @size
+
+pub table Problem | message: Str {
+  not_a_bundle    | "this isn't a resource bundle"
+  cut_short       | "the file ends too soon"
+  bad_alignment   | "the alignment isn't a power of two"
+  bad_padding     | "the padding isn't all zeros"
+  bad_string      | "a string isn't UTF-8"
+  bad_tag         | "an entry has an unknown tag"
+  repeated_id     | "an entry has the same id as an earlier one"
+  too_deep        | "the tables are nested more than 64 deep"
+  missing_content | "an entry points at a payload or string that isn't there"
+  bad_alias       | "an alias doesn't point at a payload's or a string's entry"
+  trailing_bytes  | "there are bytes after the last entry"
+}
+
+pub data Damage { offset: Size, problem: Problem }
+
+// The only way forward through the file is `next_part`, so no byte is skipped or counted twice.
+type Reader { bytes: [u8], offset: Size = 0, parts: List<Part> = [] }
+  claim @offset <= @bytes.size and @parts.sum(part => part.size) == @offset
+
+fn Reader.next_part(edit self, kind: Kind, size: Int) -> [u8] {
+  require size >= 0
+
+  start = @offset
+  if size > @bytes.size - start { fail Damage { offset: start, problem: :cut_short } }
+  @parts.push(Part { kind, size })
+  @offset += size
+  @bytes[start..@offset]
+}
+
+// Returns the number that starts `ahead` bytes into the next part.
+fn Reader.peek(self, ahead: u8) -> u32 {
+  @bytes.le32(@offset + ahead) else fail Damage { offset: @offset, problem: :cut_short }
+}
+
+fn Reader.skip_padding(edit self, alignment: u32) {
+  require alignment > 0
+
+  offset = @offset
+  size = offset.round_up(alignment) - offset
+  if size > 0 and @next_part(:padding, size).any(byte => byte != 0) {
+    fail Damage { offset, problem: :bad_padding }
+  }
+}
+
+// A payload or a string.
+data Blob { part: Size, content: Content }
+
+fn Reader.next_blob(edit self, kind: Kind) -> Blob {
+  offset = @offset
+  part = @parts.size
+  bytes = @next_part(kind, 4 + Int(@peek(0)))[4..]
+  if kind == :string and bytes.utf8() is none { fail Damage { offset, problem: :bad_string } }
+  Blob { part, content: Content { size: bytes.size, digest: sha256.sha256(bytes) } }
+}
+
+data Entry { id: u32, tag: Tag, value: u32, parent: Size?, part: Size, offset: Size }
+
+fn Reader.next_entry(edit self, parent: Size?) -> Entry {
+  offset = @offset
+  tag = Tag.all.get(@peek(4)) else fail Damage { offset, problem: :bad_tag }
+  entry = Entry { id: @peek(0), tag, value: @peek(8), parent, part: @parts.size, offset }
+  _ = @next_part(if tag == :nested_table { :table_entry } else { :entry }, 12)
+  entry
+}
+
+// A table whose entries are still being read.
+data OpenTable { position: Size?, entries_left: u32 }
+
+// Every entry by its id, and the tables among them.
+data Directory { entries: Map<u32, Entry>, tables: List<Table> }
+
+fn Reader.read_directory(edit self, top_count: u32) -> Directory {
+  claim @bytes == old @bytes
+
+  var directory = Directory { entries: Map(), tables: [] }
+  var open: List<OpenTable> = [OpenTable { position: none, entries_left: top_count }]
+  while open.pop() is some(current) {
+    if current.entries_left == 0 { continue }
+    open.push(OpenTable { ..current, entries_left: current.entries_left - 1 })
+
+    entry = @next_entry(current.position)
+    if directory.entries.has(entry.id) { fail entry.damage(:repeated_id) }
+    directory.entries[entry.id] = entry
+    if entry.tag == :nested_table {
+      if open.size > max_table_depth { fail entry.damage(:too_deep) }
+      open.push(OpenTable { position: directory.tables.size, entries_left: entry.value })
+      directory.tables.push(Table { id: entry.id, parent: entry.parent })
+    }
+  }
+
+  directory
+}
+
+fn Entry.damage(self, problem: Problem) -> Damage { Damage { offset: @offset, problem } }
+
+// Follows an entry to its content. Returns none for a table.
+fn resolve(entry: Entry, directory: Directory, payloads: [Blob], strings: [Blob]) -> Resource? {
+  if entry.tag == :nested_table { return none }
+
+  var parts: List<Size> = [entry.part], target = entry
+  if entry.tag == :alias {
+    target = directory.entries.get(entry.value) else fail entry.damage(:bad_alias)
+    parts.push(target.part)
+  }
+
+  blobs = match target.tag {
+    :payload => payloads
+    :string => strings
+    :nested_table | :alias => fail entry.damage(:bad_alias)
+  }
+
+  blob = blobs.get(target.value) else fail target.damage(:missing_content)
+  parts.push(blob.part)
+  Resource { id: entry.id, parent: entry.parent, content: blob.content, parts }
+}
+
+pub fn parse(bytes: [u8]) -> Bundle {
+  claim if succeeds { result.size == bytes.size }
+
+  if not bytes.starts_with(magic) { fail Damage { offset: 0, problem: :not_a_bundle } }
+  var reader = Reader { bytes }
+  build = reader.peek(4)
+  alignment = reader.peek(8)
+  payload_count = reader.peek(12)
+  string_count = reader.peek(16)
+  top_count = reader.peek(20)
+  if not alignment.is_power_of_two() { fail Damage { offset: 8, problem: :bad_alignment } }
+  _ = reader.next_part(:header, 24)
+  reader.skip_padding(alignment)
+
+  var payloads = List<Blob>(), strings = List<Blob>()
+  for _ in 0..payload_count {
+    payloads.push(reader.next_blob(:payload))
+    reader.skip_padding(alignment)
+  }
+
+  for _ in 0..string_count { strings.push(reader.next_blob(:string)) }
+  directory = reader.read_directory(top_count)
+  if reader.offset < bytes.size {
+    fail Damage { offset: reader.offset, problem: :trailing_bytes }
+  }
+
+  resources =
+    directory.entries.filter_map((_, entry) => resolve(entry, directory, payloads, strings))
+  Bundle { build, size: bytes.size, parts: reader.parts, tables: directory.tables, resources }
+}
