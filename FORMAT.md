@@ -21,3 +21,14 @@ An entry has three numbers: an id that no other entry has, a tag and a value.
 | 3 | a resource that's an alias | the id of an entry with tag 1 or 2, in any table |
 
 Any number of entries may point at the same payload, string or entry.
+
+## The name list
+The first line gives the bundle's build number, and each other line names an id.
+
+    build 4100
+    17 settings
+    903 gear.svg
+
+A name is one word with no slash. Every table and resource in the bundle needs one, and two in the
+same table can't share it. A resource's *path* is its tables' names and then its own, as in
+`settings/gear.svg`.
