@@ -32,3 +32,17 @@ The first line gives the bundle's build number, and each other line names an id.
 A name is one word with no slash. Every table and resource in the bundle needs one, and two in the
 same table can't share it. A resource's *path* is its tables' names and then its own, as in
 `settings/gear.svg`.
+
+## The ownership list
+    team desktop 20000
+    feature settings desktop settings locales/en/settings.title
+
+- `team NAME BUDGET` declares a team, and how many bytes it may grow by (0 or more).
+- `feature NAME TEAM PATH...` gives a feature to a team that's declared above it, and lists the
+  resources and tables that the feature owns. A table's owner owns all that's in it, unless a longer
+  path says otherwise. A feature may take several lines, and a path can only be listed once.
+
+The name of a team or a feature can't begin with `(`.
+
+Both lists are in UTF-8, with no control characters. Blank lines are skipped, and so are lines that
+begin with `#`.

@@ -1,0 +1,94 @@
+// Reads an ownership list: the teams, their budgets, their features and what those own.
+import ./word_lines { BadLine }
+
+pub data Owner { team: Text, feature: Text }
+
+// The team and the feature for whatever the list leaves out. A list can't declare this name.
+pub const unowned = "(unowned)"
+
+pub type Budget = Int where it >= 0
+
+pub type Owners {
+  pub readonly budgets: Map<Text, Budget> = Map(),  // By team.
+  pub readonly teams: Map<Text, Text> = Map(),      // By feature.
+  pub readonly features: Map<Text, Text> = Map(),   // By path.
+}
+
+pub fn nobody() -> Owner { Owner { team: unowned, feature: unowned } }
+
+// Returns the owner that's listed for exactly this path.
+pub fn Owners.listed_owner(self, path: Str) -> Owner? {
+  feature = try @features.get(path)
+  Owner { team: @teams[feature], feature }
+}
+
+fn Owners.add_team(edit self, number: Int, team: Str, digits: Str) {
+  if @budgets.has(team) {
+    fail BadLine { number, message: "team {team} is declared twice" }
+  }
+
+  @budgets[team] = parse_budget(digits)
+    else fail BadLine { number, message: "{digits} isn't a number of bytes" }
+}
+
+fn parse_budget(digits: Str) -> Budget? { Budget.of(try digits.to_int()) }
+
+fn Owners.add_feature(edit self, number: Int, owner: Owner, paths: [Str]) {
+  if not @budgets.has(owner.team) {
+    fail BadLine { number, message: "team {owner.team} hasn't been declared" }
+  }
+
+  team = @teams.get_or_insert(owner.feature, owner.team)
+  if team != owner.team {
+    fail BadLine { number, message: "feature {owner.feature} already belongs to {team}" }
+  }
+
+  for path in paths {
+    if @features.get(path) is some(feature) {
+      fail BadLine { number, message: "{path} already belongs to {feature}" }
+    }
+
+    @features[path] = owner.feature
+  }
+}
+
+pub fn parse(text: Str) -> Owners {
+  var owners = Owners {}
+  word_lines.each_line(text, (number, words) => match words {
+    ["team" | "feature", name, ..] if name.starts_with("(") => fail BadLine {
+      number,
+      message: "a name can't begin with (",
+    }
+    ["team", team, budget] => owners.add_team(number, team, budget)
+    ["feature", feature, team, ..] =>
+      owners.add_feature(number, Owner { team, feature }, words[3..])
+    else => {
+      fail BadLine { number, message: "expected `team NAME BUDGET` or `feature NAME TEAM PATH...`" }
+    }
+  })
+
+  owners
+}
+
+test "a feature owns the paths on all of its lines" {
+  owners = parse("team ui 500\nfeature tabs ui a b/c\nfeature tabs ui d\nfeature planned ui")
+  expect owners.budgets["ui"] == 500 and owners.teams["planned"] == "ui"
+  expect owners.listed_owner(each("a", "b/c", "d")) == Owner { team: "ui", feature: "tabs" }
+  expect owners.listed_owner("b") is none
+}
+
+test "a mistake is reported with its line" {
+  line = each(
+    "team ui 1",
+    "team net -1",
+    "team net 5k",
+    "team net",
+    "team (unowned) 1",
+    "feature (unowned) ui b",
+    "feature sync net b",
+    "feature tabs media b",
+    "feature menu ui a",
+    "tabs ui b",
+  )
+  expect parse("team ui 5\nteam media 5\nfeature tabs ui a\n{line}") fails BadLine { number: 4, .. }
+}

@@ -1,0 +1,37 @@
+// The syntax that the name list and the ownership list have in common.
+
+// A mistake in a list. Lines are counted from 1.
+pub data BadLine { number: Int, message: Text }
+
+// Calls `handle` with the number and the words of each line that isn't blank or a comment.
+pub fn each_line<E>(text: Str, handle: fn(Int, [Str]) fails E) {
+  for index, line in text.lines() {
+    number = index + 1
+    words = line.words().list()
+    if words.is_empty() or words[0].starts_with("#") { continue }
+
+    // These words end up in reports, where they mustn't be able to steer a terminal.
+    if words.any(word => not is_printable(word)) {
+      fail BadLine { number, message: "there's a control character" }
+    }
+
+    handle(number, words)
+  }
+}
+
+fn is_printable(word: Str) -> Bool {
+  for character in word.chars {
+    if character.is_unsafe_to_print() { return false }
+  }
+
+  true
+}
+
+fn numbered_words(text: Str) -> Text {
+  var seen = ""
+  each_line(text, (number, words) => seen.add("{number}:{words.join("+")} "))
+  seen
+}
+
+expect numbered_words("# note\r\n\r\n a\tb \r\nc #d") == "3:a+b 4:c+#d "
+expect numbered_words("a\nb\u{1b}[2J") fails BadLine { number: 2, .. }
