@@ -1,0 +1,69 @@
+// Gives each resource of a bundle its path and its owner. Ids stop here, so nothing after this can
+// depend on how a build numbered its resources.
+import ./bundle { Bundle, Content }
+import ./names { Names }
+import ./owners { Owner, Owners }
+
+pub data Resource {
+  path: Text,
+  owner: Owner,
+  content: Content,
+  parts: List<Size>,  // As in `bundle.Resource`.
+}
+
+pub data Named {
+  resources: List<Resource>,  // By feature, and then by path.
+  stale_paths: List<Text>,    // These are in the ownership list, but not in the bundle.
+}
+
+// A way in which a name list doesn't fit its bundle.
+pub type Mismatch = other_build(listed: u32, actual: u32) | unnamed(id: u32) | repeated(path: Text)
+
+pub fn Mismatch.message(self) -> Text {
+  match self {
+    :other_build(listed, actual) => "it's for build {listed}, but the bundle is build {actual}"
+    :unnamed(id) => "id {id} has no name"
+    :repeated(path) => "two ids have the path {path}"
+  }
+}
+
+data Place { path: Text, owner: Owner }
+
+type Namer {
+  names: read Names,
+  owners: read Owners,
+  tables: List<Place> = [],
+  paths: Set<Text> = Set(),
+}
+
+fn Namer.place(edit self, id: u32, parent: Size?) -> Place {
+  name = @names.by_id.get(id) else fail Mismatch.unnamed(id)
+  inherited = if parent is some(position) {
+    Place { path: "{@tables[position].path}/{name}", owner: @tables[position].owner }
+  } else {
+    Place { path: name, owner: owners.nobody() }
+  }
+
+  if @paths.has(inherited.path) { fail Mismatch.repeated(inherited.path) }
+  _ = @paths.add(inherited.path)
+  Place { owner: @owners.listed_owner(inherited.path) else inherited.owner, path: inherited.path }
+}
+
+pub fn name_resources(packed: Bundle, name_list: Names, owner_list: Owners) -> Named {
+  if name_list.build != packed.build { fail Mismatch.other_build(name_list.build, packed.build) }
+
+  var namer = Namer { names: name_list, owners: owner_list }
+  for each_table in packed.tables {
+    place = namer.place(each_table.id, each_table.parent)
+    namer.tables.push(place)
+  }
+
+  var resources = packed.resources.map(stored => {
+    Place { path, owner } = namer.place(stored.id, stored.parent)
+    Resource { path, owner, content: stored.content, parts: stored.parts }
+  })
+
+  resources.sort_by(resource => (resource.owner.feature[..], resource.path[..]))
+  stale_paths = owner_list.features.keys().filter(path => not namer.paths.has(path))
+  Named { resources, stale_paths }
+}
