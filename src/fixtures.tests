@@ -1,10 +1,7 @@
 // Builds small releases for the tests.
-import ./bundle
 import ./ledger { Ledger }
-import ./names
-import ./naming
-import ./owners
 import ./packer { Body, Draft }
+import ./release { Files, Release }
 
 // Each feature owns the table of the same name.
 pub const owner_list = """
@@ -26,9 +23,9 @@ pub fn draft_of(resources: [(Str, Body)], build: u32 = 1) -> Draft {
   draft
 }
 
-pub fn ledger_of(draft: Draft) -> Ledger {
+pub fn files_of(draft: Draft, owners: Str = owner_list) -> Files {
   packed = packer.pack(draft)
-  parsed = bundle.parse(packed.bundle)
-  named = naming.name_resources(parsed, names.parse(packed.names), owners.parse(owner_list))
-  Ledger.new(parsed, named.resources)
+  Files { bundle: packed.bundle, names: packed.names, owners }
 }
+
+pub fn ledger_of(draft: Draft) -> Ledger { Release.new(files_of(draft)).ledger }
