@@ -1,16 +1,25 @@
 // The command itself. Only this module uses files or prints.
 import cli
+import file_trees
 import io
 import system
 import ./byte_map
 import ./release { Release }
+import ./sample
 
 // Assigns every byte of a resource bundle to a team, and explains why a release grew.
 // A release is a folder with bundle.rsb, names.txt and owners.txt.
 type Command =
-  | map(release: cli.File)  // list every byte of a release, and who pays for it
+  | sample(folder: cli.File, SampleOptions)  // create a folder with two releases, old and new
+  | map(release: cli.File)                   // list every byte of a release, and who pays for it
+
+data SampleOptions {
+  seed: u16 = 0,                 // chooses the ids and the extra resources
+  extra: sample.ExtraCount = 0,  // add about N small resources
+}
 
 Command is cli.Cli
+SampleOptions is cli.Cli { seed as "--seed N", extra as "--extra N" }
 
 // Each case holds the message for the user.
 type Failure = bad_input(Text) | lost_output(Text)
@@ -48,8 +57,38 @@ fn print_map(folder: cli.File) -> u8 {
   0
 }
 
+// The folder appears whole or not at all, and never replaces one that has files in it.
+fn create_sample(folder: cli.File, options: SampleOptions) -> u8 {
+  made = sample.invent(options.seed, options.extra)
+  tree_options = system.TreeOptions {
+    max_total_bytes: Size.largest(),
+    mode: 0o666,
+    allow_empty_target: true,
+  }
+
+  file_trees.save_tree_with(folder.path(), tree_options, tree => {
+    add_release(edit tree, "old", made.before)
+    add_release(edit tree, "new", made.after)
+  }) catch e {
+    fail Failure.lost_output("can't create {folder.text()}: {e}")
+  }
+
+  0
+}
+
+fn add_release(edit tree: file_trees.TreeWriter, folder: Str, files: release.Files) {
+  tree.add_folder(folder)
+  tree.add_file("{folder}/{release.bundle_file}", fill: add => add(files.bundle))
+  tree.add_file("{folder}/{release.names_file}", fill: add => add(files.names))
+  tree.add_file("{folder}/{release.owners_file}", fill: add => add(files.owners))
+}
+
 fn run(command: Command) -> u8 {
+  claim never uses files except [files.read, create_sample]
+  claim if command is not :sample(_, _) { create_sample never called }
+
   match command {
+    :sample(folder, options) => create_sample(folder, options)
     :map(folder) => print_map(folder)
   }
 }

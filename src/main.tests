@@ -1,5 +1,7 @@
 // These tests run the real main on a simulated machine.
-import server/scenarios { CommandResult, run_command, start_command, write_file }
+import server/scenarios {
+  CommandResult, check_all_or_nothing, read_file, run_command, start_command, write_file,
+}
 import ./fixtures { draft_of, files_of, payload }
 
 fn with_tool(scene: fn()) { scenarios.run(main, autostart: false, scene) }
@@ -75,4 +77,25 @@ test "a reader that goes away ends the tool with 141" with scenarios {
     process.close_output()
     expect process.wait_for_exit(1m) == 141
   })
+}
+
+test "sample creates two releases" with scenarios {
+  with_tool(() => {
+    expect run_command("sample demo --seed 5 --extra 20") == CommandResult {}
+    expect run_command("map demo/old").stdout.contains("coupons/finder.js")
+    expect run_command("map demo/new").stdout.contains("media/captions/model.bin")
+  })
+}
+
+test "sample never replaces a real release" with scenarios {
+  with_tool(() => {
+    write_release("real/old", small_release())
+    expect run_command("sample real").exit_code == 3
+    expect read_file("real/old/names.txt") == small_release().names
+    expect read_file("real/new/names.txt") is none
+  })
+}
+
+test "whatever fails, a sample is whole or missing" with scenarios {
+  with_tool(() => check_all_or_nothing("sample demo", reads: ["map demo/old", "map demo/new"]))
 }
