@@ -1,0 +1,42 @@
+import ./fixtures { draft_of, ledger_of }
+import ./packer { Body }
+
+// Each resource is written as PATH=CONTENT. The two releases are different builds.
+fn accounts(resources: Str, build: u32) -> List<Account> {
+  bodies = resources.words().map(word => {
+    (path, content) = word.cut('=')
+    (path, Body.string(content else ""))
+  })
+
+  ledger_of(draft_of(bodies, build)).accounts
+}
+
+fn fates(before: Str, after: Str) -> Text {
+  match_up(accounts(before, 1), accounts(after, 2))
+    .map(fate => match fate {
+      :removed(was) => "-{was.path}"
+      :added(now) => "+{now.path}"
+      :kept(was, now) => "{was.path}>{now.path}"
+    })
+    .join(" ")
+}
+
+expect fates("", "") == ""
+
+// The same path is the same resource, whatever its id or its content.
+expect fates("a=1 b=2 c=3", "a=1 b=2 c=3") == "a>a b>b c>c"
+expect fates("a=1 b=2", "a=2 b=1") == "a>a b>b"
+
+// The same content under a path that's gone is a rename, unless it was edited too.
+expect fates("a=1", "tabs/b=1") == "a>tabs/b"
+expect fates("a=1", "b=2") == "-a +b"
+
+// A copy is new, and one resource can't be renamed twice.
+expect fates("b=1", "a=1 b=1") == "b>b +a"
+expect fates("a=1", "b=1 c=1") == "a>b +c"
+expect fates("a=1 b=1", "c=1") == "a>c -b"
+
+// Among equal contents, the same feature counts for most, and then the same last name.
+expect fates("menu/ok=1 tabs/yes=1", "tabs/ok=1") == "-menu/ok tabs/yes>tabs/ok"
+expect fates("tabs/a=1 tabs/b=1", "tabs/x/b=1 tabs/y/a=1") == "tabs/a>tabs/y/a tabs/b>tabs/x/b"
+expect fates("tabs/a=1 tabs/b=1", "video/b=1") == "-tabs/a tabs/b>video/b"
