@@ -37,6 +37,10 @@ pub fn Ledger.overhead(self) -> Int {
   @parts.sum(part => part.overhead())
 }
 
+pub fn Ledger.overhead_of(self, kind: Kind) -> Int {
+  @parts.sum(part => if part.kind == kind { part.overhead() } else { 0 })
+}
+
 // Splits bytes as evenly as they'll go. The first shares get the odd bytes.
 fn split(bytes: Size, count: Size) -> List<Size> {
   require count > 0

@@ -4,21 +4,30 @@ import file_trees
 import io
 import system
 import ./byte_map
+import ./comparison
 import ./release { Release }
+import ./report
 import ./sample
 
 // Assigns every byte of a resource bundle to a team, and explains why a release grew.
 // A release is a folder with bundle.rsb, names.txt and owners.txt.
 type Command =
   | sample(folder: cli.File, SampleOptions)  // create a folder with two releases, old and new
-  | map(release: cli.File)                   // list every byte of a release, and who pays for it
+  | compare(old_release: cli.File, new_release: cli.File, CompareOptions)  // explain the growth
+  | map(release: cli.File)  // list every byte of a release, and who pays for it
 
 data SampleOptions {
   seed: u16 = 0,                 // chooses the ids and the extra resources
   extra: sample.ExtraCount = 0,  // add about N small resources
 }
 
+data CompareOptions {
+  top: Size = 10,  // list each team's N largest changes
+  all: Bool,       // list every change
+}
+
 Command is cli.Cli
+CompareOptions is cli.Cli { top as "--top N" }
 SampleOptions is cli.Cli { seed as "--seed N", extra as "--extra N" }
 
 // Each case holds the message for the user.
@@ -48,13 +57,26 @@ fn load(folder: cli.File) -> Release {
 
 fn warn(message: Str) { Log.line("accountant: {system.unquoted_line(message)}") }
 
-fn print_map(folder: cli.File) -> u8 {
-  loaded = load(folder)
-  io.with_stdout(add => byte_map.write(loaded.ledger, add)) catch e {
+fn print(write: fn(fn([u8]) fails io.Error) fails io.Error) {
+  io.with_stdout(write) catch e {
     fail Failure.lost_output("the output is incomplete: {e.unquoted()}")
   }
+}
 
+fn print_map(folder: cli.File) -> u8 {
+  loaded = load(folder)
+  print(add => byte_map.write(loaded.ledger, add))
   0
+}
+
+// Returns 1 if a team is over its budget.
+fn print_comparison(old_folder: cli.File, new_folder: cli.File, options: CompareOptions) -> u8 {
+  before = load(old_folder)
+  after = load(new_folder)
+  compared = comparison.compare(before.ledger, after.ledger, after.owners.budgets)
+  top = if options.all { Size.largest() } else { options.top }
+  print(add => add(report.render(before, after, compared, top)))
+  if compared.is_within_budgets() { 0 } else { 1 }
 }
 
 // The folder appears whole or not at all, and never replaces one that has files in it.
@@ -89,6 +111,7 @@ fn run(command: Command) -> u8 {
 
   match command {
     :sample(folder, options) => create_sample(folder, options)
+    :compare(before, after, options) => print_comparison(before, after, options)
     :map(folder) => print_map(folder)
   }
 }

@@ -99,3 +99,49 @@ test "sample never replaces a real release" with scenarios {
 test "whatever fails, a sample is whole or missing" with scenarios {
   with_tool(() => check_all_or_nothing("sample demo", reads: ["map demo/old", "map demo/new"]))
 }
+
+const sample_report: [u8] = embed "../test/sample-report.txt"
+
+test "compare explains the sample's growth, and exits with 1 as a team is over" with scenarios {
+  with_tool(() => {
+    _ = run_command("sample demo")
+    expect run_command("compare demo/old demo/new")
+      == CommandResult { exit_code: 1, stdout: sample_report.utf8_lossy() }
+  })
+}
+
+test "other ids give the same report, apart from the build numbers" with scenarios {
+  with_tool(() => {
+    _ = run_command("sample demo --seed {each(1, 2, 65535)}")
+    expect run_command("compare demo/old demo/new").stdout.cut('\n').1
+      == sample_report.utf8_lossy().cut('\n').1
+  })
+}
+
+test "the changes that --top leaves out still count" with scenarios {
+  with_tool(() => {
+    _ = run_command("sample demo")
+    expected = """
+      media: +224,713
+        +120,016  added  media/captions/model.bin (120,000 bytes)
+        +104,697  other  4 changes that --all would list
+      """
+    expect run_command("compare demo/old demo/new --top 1").stdout.contains(expected)
+    expect run_command("compare demo/old demo/new --top 1 --all").stdout.bytes == sample_report
+  })
+}
+
+test "the new release's budgets decide the exit code" with scenarios {
+  with_tool(() => {
+    var draft = draft_of([("tabs/icon", payload(50))])
+    write_release("old", files_of(draft, "team ui 9\nfeature tabs ui tabs"))
+    draft.resources["tabs/icon"] = payload(60)
+    write_release("new", files_of(draft, "team ui 10\nfeature tabs ui tabs"))
+    expect run_command("compare old new").exit_code == 0
+
+    write_file("old/owners.txt", "team ui 10\nfeature tabs ui tabs")
+    write_file("new/owners.txt", "team ui 9\nfeature tabs ui tabs")
+    expect run_command("compare old new").exit_code == 1
+    expect run_command("compare old gone") == refusal("gone/bundle.rsb: no such file or folder")
+  })
+}

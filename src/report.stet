@@ -1,0 +1,115 @@
+// Lays out a comparison for people to read.
+import unicode
+import ./bundle { Kind }
+import ./changes { Cause, Change }
+import ./comparison { Comparison, Team }
+import ./release { Release }
+
+type Row = List<Text>
+
+fn signed(bytes: Int) -> Text {
+  if bytes > 0 { "+{bytes.with_commas()}" } else { bytes.with_commas() }
+}
+
+fn growth_row(label: Str, before: Int, after: Int) -> Row {
+  [label, before.with_commas(), after.with_commas(), signed(after - before)]
+}
+
+fn team_table(before: Release, after: Release, teams: [(Text, Team)]) -> Text {
+  var rows: List<Row> = [["Team", "Old", "New", "Growth", "Budget", "Verdict"]]
+  for (name, team) in teams {
+    verdict = if team.excess() == 0 { "ok" } else { "OVER by {team.excess().with_commas()}" }
+    rows.push(growth_row(name, team.before, team.after) + [team.budget.with_commas(), verdict])
+  }
+
+  rows.push(growth_row("(overhead)", before.ledger.overhead(), after.ledger.overhead()))
+  rows.push(growth_row("Total", before.ledger.size, after.ledger.size))
+  unicode.format_table(rows, [:left, :right, :right, :right, :right, :left])
+}
+
+fn cause_table(before: Release, after: Release, compared: Comparison) -> Text {
+  var rows: List<Row> = [["Cause", "Resources", "Growth"]]
+  for cause in Cause.all {
+    var count = 0, bytes = 0
+    for _, team in compared.teams {
+      for change in team.changes {
+        if change.cause != cause { continue }
+        count += 1
+        bytes += change.bytes
+      }
+    }
+
+    if count > 0 { rows.push([cause.label, count.with_commas(), signed(bytes)]) }
+  }
+
+  rows.push(["unchanged", compared.unchanged_count.with_commas(), "0"])
+  rows.push(["(overhead)", "", signed(after.ledger.overhead() - before.ledger.overhead())])
+  rows.push(["Total", "", signed(after.ledger.size - before.ledger.size)])
+  unicode.format_table(rows, [:left, :right, :right])
+}
+
+// The empty first column indents the rows.
+fn section(title: Str, growth: Int, rows: [Row]) -> Text {
+  "{title}: {signed(growth)}\n" + unicode.format_table(rows, [:left, :right])
+}
+
+// Lists the `top` largest changes, and then one line for the rest so that the column still adds up.
+fn change_rows(all: [Change], top: Size) -> List<Row> {
+  sorted = all.sorted_by(change => (-change.bytes.abs(), change.path[..]))
+  shown = sorted.first_items(top)
+  var rows = List<Row>()
+  for change in shown {
+    rows.push(["", signed(change.bytes), change.cause.label, "{change.path} ({change.detail})"])
+  }
+
+  rest = sorted[shown.size..]
+  if not rest.is_empty() {
+    note = "{rest.size.with_noun("change")} that --all would list"
+    rows.push(["", signed(rest.sum(change => change.bytes)), "other", note])
+  }
+
+  rows
+}
+
+table overhead_label(kind: Kind) -> Str {
+  :header      => "header"
+  :padding     => "padding"
+  :table_entry => "tables"
+  :entry       => "unused entries"
+  :string      => "unused strings"
+  :payload     => "unused payloads"
+}
+
+fn overhead_rows(before: Release, after: Release) -> List<Row> {
+  var rows = List<Row>()
+  for kind in Kind.all {
+    growth = after.ledger.overhead_of(kind) - before.ledger.overhead_of(kind)
+    if growth != 0 { rows.push(["", signed(growth), overhead_label(kind)]) }
+  }
+
+  rows
+}
+
+// `top` is how many changes to list for each team.
+pub fn render(before: Release, after: Release, compared: Comparison, top: Size) -> Text {
+  var teams = compared.teams.map((name, team) => (copy name, copy team))
+  teams.sort_by(((name, team)) => (-team.growth(), name[..]))
+
+  growth = after.ledger.size - before.ledger.size
+  var blocks: List<Text> = [
+    "From build {before.build} to build {after.build}: {signed(growth)} bytes\n",
+    team_table(before, after, teams),
+    cause_table(before, after, compared),
+  ]
+  for (name, team) in teams {
+    if team.changes.is_empty() { continue }
+    blocks.push(section(name, team.growth(), change_rows(team.changes, top)))
+  }
+
+  overhead = overhead_rows(before, after)
+  if not overhead.is_empty() {
+    blocks.push(section("(overhead)", after.ledger.overhead() - before.ledger.overhead(), overhead))
+  }
+
+  blocks.join("\n")
+}
