@@ -4,6 +4,7 @@ import ./ledger { Ledger }
 import ./names
 import ./naming
 import ./owners { Owners }
+import ./savings
 
 pub const bundle_file = "bundle.rsb"
 pub const names_file = "names.txt"
@@ -11,7 +12,13 @@ pub const owners_file = "owners.txt"
 
 pub data Files { bundle: List<u8>, names: Text, owners: Text }
 
-pub data Release { build: u32, ledger: Ledger, owners: Owners, stale_paths: List<Text> }
+pub data Release {
+  build: u32,
+  ledger: Ledger,
+  owners: Owners,
+  savings: Map<Text, Int>,  // What removing each feature would save.
+  stale_paths: List<Text>,
+}
 
 // `file` is one of the three names above.
 pub data BadFile { file: Text, message: Text }
@@ -39,6 +46,7 @@ pub fn Release.new(files: Files) -> Release {
     build: packed.build,
     ledger: Ledger.new(packed, named.resources),
     owners: owner_list,
+    savings: savings.by_feature(packed.parts, named.resources),
     stale_paths: named.stale_paths,
   }
 }

@@ -3,6 +3,7 @@ import unicode
 import ./bundle { Kind }
 import ./changes { Cause, Change }
 import ./comparison { Comparison, Team }
+import ./owners { Owner }
 import ./release { Release }
 
 type Row = List<Text>
@@ -90,6 +91,25 @@ fn overhead_rows(before: Release, after: Release) -> List<Row> {
   rows
 }
 
+fn savings_table(current: Release) -> Text {
+  var shares = Map<Owner, Int>()
+  for account in current.ledger.accounts { shares.get_or_insert(account.owner, 0) += account.share }
+
+  // A feature has no savings if others use all that it has.
+  var features = shares.map((owner, share) => {
+    (copy owner, share, current.savings.get(owner.feature) else 0)
+  })
+
+  features.sort_by(((owner, _, saved)) => (-saved, owner.feature[..]))
+
+  var rows: List<Row> = [["Feature", "Team", "Share", "Removing it saves"]]
+  for (owner, share, saved) in features {
+    rows.push([owner.feature, owner.team, share.with_commas(), saved.with_commas()])
+  }
+
+  unicode.format_table(rows, [:left, :left, :right, :right])
+}
+
 // `top` is how many changes to list for each team.
 pub fn render(before: Release, after: Release, compared: Comparison, top: Size) -> Text {
   var teams = compared.teams.map((name, team) => (copy name, copy team))
@@ -111,5 +131,6 @@ pub fn render(before: Release, after: Release, compared: Comparison, top: Size) 
     blocks.push(section("(overhead)", after.ledger.overhead() - before.ledger.overhead(), overhead))
   }
 
+  blocks.push(savings_table(after))
   blocks.join("\n")
 }

@@ -53,3 +53,13 @@ desktop: -132,444
      +36  padding
      +12  tables
   +2,052  unused payloads
+
+Feature    Team           Share  Removing it saves
+captions   media        140,063            120,057
+inspector  devtools     114,457             93,955
+pdf        media         84,650             64,148
+passwords  security      53,264             53,259
+settings   desktop       68,908             48,903
+player     media         32,542             32,542
+tabs       desktop       42,293             22,288
+locales    translation      107                102

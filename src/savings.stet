@@ -1,0 +1,98 @@
+// Works out what removing each feature would save.
+import ./bundle { Part }
+import ./naming { Resource }
+
+type Usage = unused | only(feature: Text) | several
+
+fn Usage.with_user(self, user: Str) -> Usage {
+  match self {
+    :unused => :only(user)
+    :only(feature) if feature == user => self
+    :only(_) | :several => :several
+  }
+}
+
+spec fn needs(resource: Resource, position: Int) -> Bool {
+  any part in resource.parts { part == position }
+}
+
+spec fn is_needed(position: Int, resources: [Resource]) -> Bool {
+  any resource in resources { needs(resource, position) }
+}
+
+// True if the feature needs the part at this position, and no other feature does.
+spec fn is_only_for(feature: Str, position: Int, resources: [Resource]) -> Bool {
+  is_needed(position, resources) and every resource in resources {
+    if needs(resource, position) { resource.owner.feature == feature }
+  }
+}
+
+spec fn is_right(usage: Usage, position: Int, resources: [Resource]) -> Bool {
+  (usage is :unused) == not is_needed(position, resources) and every feature: Text {
+    (usage is :only(user) and user == feature) == is_only_for(feature, position, resources)
+  }
+}
+
+fn add_user(edit usages: List<Usage>, resource: Resource) {
+  claim usages.size == (old usages).size
+  claim every position, was in old usages {
+    usages[position]
+      == if needs(resource, position) { was.with_user(resource.owner.feature) } else { was }
+  }
+
+  for index, part in resource.parts {
+    invariant usages.size == (old usages).size
+    invariant every position, was in old usages {
+      usages[position]
+        == if (any done in resource.parts[..index] { done == position }) {
+          was.with_user(resource.owner.feature)
+        } else {
+          was
+        }
+    }
+
+    usages[part] = usages[part].with_user(resource.owner.feature)
+  }
+}
+
+fn usage_of_parts(part_count: Size, resources: [Resource]) -> List<Usage> {
+  claim result.size == part_count
+  claim every position, usage in result { is_right(usage, position, resources) }
+
+  var usages = List.filled(part_count, Usage.unused)
+  for index, resource in resources {
+    invariant usages.size == part_count
+    invariant every position, usage in usages { is_right(usage, position, resources[..index]) }
+
+    add_user(edit usages, resource)
+  }
+
+  usages
+}
+
+// The bytes among these parts that only this feature needs.
+spec fn exclusive_bytes(feature: Str, parts: [Part], resources: [Resource]) -> Int {
+  last = parts.last() else return 0
+  position = parts.size - 1
+  exclusive_bytes(feature, parts[..position], resources)
+    + if is_only_for(feature, position, resources) { last.size } else { 0 }
+}
+
+// Returns the bytes that each feature alone uses. A feature with none is left out.
+pub fn by_feature(parts: [Part], resources: [Resource]) -> Map<Text, Int> {
+  claim every feature: Text {
+    (result.get(feature) else 0) == exclusive_bytes(feature, parts, resources)
+  }
+
+  var savings = Map<Text, Int>()
+  usages = usage_of_parts(parts.size, resources)
+  for position, part in parts {
+    invariant every feature: Text {
+      (savings.get(feature) else 0) == exclusive_bytes(feature, parts[..position], resources)
+    }
+
+    if usages[position] is :only(feature) { savings.get_or_insert(feature, 0) += part.size }
+  }
+
+  savings
+}
