@@ -1,6 +1,7 @@
 // These tests run the real main on a simulated machine.
 import server/scenarios {
-  CommandResult, check_all_or_nothing, read_file, run_command, start_command, write_file,
+  CommandResult, check_all_or_nothing, check_concurrent, read_file, run_command, start_command,
+  write_file,
 }
 import ./fixtures { draft_of, files_of, payload }
 
@@ -98,6 +99,11 @@ test "sample never replaces a real release" with scenarios {
 
 test "whatever fails, a sample is whole or missing" with scenarios {
   with_tool(() => check_all_or_nothing("sample demo", reads: ["map demo/old", "map demo/new"]))
+}
+
+test "two commands at once act as if one ran after the other" with scenarios {
+  other = each("sample demo --seed 1", "compare demo/old demo/new")
+  with_tool(() => check_concurrent("sample demo", other, busy: ["it's busy"]))
 }
 
 const sample_report: [u8] = embed "../test/sample-report.txt"
