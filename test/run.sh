@@ -18,6 +18,19 @@ expect_text() {
   grep -qF -- "$2" "$1" || { echo "expected '$2' in $1, but got: $(cat "$1")"; exit 1; }
 }
 
+expect_exit 0 "$PROGRAM" sample demo
+expect_exit 3 "$PROGRAM" sample demo
+expect_text err 'it already exists'
+
+expect_exit 1 "$PROGRAM" compare demo/old demo/new
+expect_text out 'OVER by 174,713'
+expect_exit 0 "$PROGRAM" compare demo/new demo/new
+expect_text out 'From build 4101 to build 4101: 0 bytes'
+
+cp demo/old/names.txt demo/new/names.txt
+expect_exit 2 "$PROGRAM" compare demo/old demo/new
+expect_text err "it's for build 4100, but the bundle is build 4101"
+
 expect_exit 2 "$PROGRAM" map missing
 expect_text err 'no such file or folder'
 

@@ -1,0 +1,49 @@
+#!/bin/sh
+# Adds up what the built program prints for two large releases, and compares that with the real sizes
+# of their files.
+set -eu
+
+expect_equal() {
+  [ "$2" = "$3" ] || { echo "$1: expected $3, but got $2"; exit 1; }
+}
+
+"$PROGRAM" sample big --extra 300000
+old_size=$(($(wc -c < big/old/bundle.rsb)))
+new_size=$(($(wc -c < big/new/bundle.rsb)))
+growth=$((new_size - old_size))
+
+code=0
+"$PROGRAM" compare big/old big/new --all > printed || code=$?
+expect_equal "exit code" "$code" 1
+tr -d , < printed > report
+
+# Adds up a column of the table whose first heading is $1, without its total. A negative $2 counts
+# from the right.
+column_sum() {
+  awk -v heading="$1" -v column="$2" '
+    $1 == "Total" { inside = 0 }
+    inside { sum += $(column > 0 ? column : NF + 1 + column) }
+    $1 == heading { inside = 1 }
+    END { printf "%d", sum }' report
+}
+
+expect_equal "old shares" "$(column_sum Team 2)" "$old_size"
+expect_equal "new shares" "$(column_sum Team 3)" "$new_size"
+expect_equal "teams' growth" "$(column_sum Team 4)" "$growth"
+expect_equal "causes" "$(column_sum Cause -1)" "$growth"
+expect_equal "changes" "$(awk '/^ / { sum += $1 } END { printf "%d", sum }' report)" "$growth"
+
+# The indented lines add up to the heading above them.
+expect_equal "sections that don't add up" "$(awk '
+  /^[^ ]+: / { left = $2 }
+  /^ / { left -= $1 }
+  /^$/ && left != 0 { wrong++ }
+  END { print wrong + 0 }' report)" 0
+
+# In the map, each part begins where the shares before it end.
+"$PROGRAM" map big/new > map
+expect_equal "mapped bytes" "$(awk -F '\t' '
+  NR == 1 { next }
+  $1 != offset && $1 != sum { gaps++ }
+  { offset = $1; sum += $4 }
+  END { printf "%d with %d gaps", sum, gaps }' map)" "$new_size with 0 gaps"
