@@ -10,6 +10,9 @@ SPEC.md is a short brief, so these were decided without the owner.
 - **What about a resource that's renamed and edited in the same release?** Nothing ties its two
   versions together, so it shows as one removal and one addition. The teams' totals are the same
   either way.
+- **Do bytes that a team didn't add count against its budget?** Yes. Its growth is the whole change in
+  its share, including resources that it took over and payloads that others stopped sharing. The
+  report names those causes. Renaming a team hands all of its resources over to the new name.
 - **What about a resource that nobody owns?** It's charged to a team called `(unowned)`, whose
   budget is 0, so that leaving a resource off the list can't get growth past the budgets.
 
@@ -22,3 +25,16 @@ SPEC.md is a short brief, so these were decided without the owner.
 5. Features that share some bytes pay equal shares of them, to within a byte, and nobody else pays
    for them.
 6. A damaged bundle, or a name list from another build, is refused and never guessed at.
+
+## Other rules
+- When bytes don't divide evenly, the odd ones go to the features that come first by name.
+- A feature's share is divided in the same way among its own resources, in order of path. So a rename
+  can move a byte between two of them, which shows as `sharing`.
+- Where several removed resources have a new one's content, it's matched to one of the same feature
+  if possible, then to one with the same last name, and then to the first by feature and path.
+- A resource that moves between two features of one team isn't listed for that alone.
+- A team may grow by exactly its budget. One that the new list doesn't declare has a budget of 0.
+  Overhead has no budget.
+- A path in the ownership list that isn't in the bundle gets a warning, and doesn't change the exit
+  code. An id in the name list that isn't in the bundle is ignored.
+- `sample` refuses a folder that already has anything in it.
