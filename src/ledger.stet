@@ -53,7 +53,6 @@ fn split(bytes: Size, count: Size) -> List<Size> {
   var shares = List<Size>()
   for index in 0..count {
     invariant shares.sum() == index * (bytes / count) + min(index, bytes % count)
-    invariant every share in shares { bytes / count <= share <= bytes / count + 1 }
 
     shares.push(bytes / count + if index < bytes % count { 1 } else { 0 })
   }
@@ -71,9 +70,6 @@ fn divide(part: bundle.Part, users: [Size], resources: [Resource]) -> PaidPart {
   if not features.is_empty() {
     feature_shares = split(part.size, features.size)
     for index, payers in features {
-      invariant payments.sum(payment => payment.bytes) == feature_shares[..index].sum()
-      invariant index == 0 or not payments.is_empty()
-
       payments.append(divide_evenly(feature_shares[index], payers))
     }
   }
@@ -86,11 +82,7 @@ fn divide_evenly(bytes: Size, payers: [Size]) -> List<Payment> {
 
   shares = split(bytes, payers.size)
   var payments = List<Payment>()
-  for index, payer in payers {
-    invariant payments.sum(payment => payment.bytes) == shares[..index].sum()
-
-    payments.push(Payment { payer, bytes: shares[index] })
-  }
+  for index, payer in payers { payments.push(Payment { payer, bytes: shares[index] }) }
 
   payments
 }

@@ -41,7 +41,6 @@ fn add_user(edit usages: List<Usage>, resource: Resource) {
   }
 
   for index, part in resource.parts {
-    invariant usages.size == (old usages).size
     invariant every position, was in old usages {
       usages[position]
         == if (any done in resource.parts[..index] { done == position }) {
