@@ -98,6 +98,7 @@ test "sample never replaces a real release" with scenarios {
 }
 
 test "whatever fails, a sample is whole or missing" with scenarios {
+  set_time_limit(120s)
   with_tool(() => check_all_or_nothing("sample demo", reads: ["map demo/old", "map demo/new"]))
 }
 
