@@ -20,7 +20,8 @@ SPEC.md is a short brief, so these were decided without the owner.
 1. The teams' shares plus overhead add up to the file's exact size.
 2. The teams' changes plus the change in overhead add up to the file's exact growth, and the reasons
    given for a team add up to that team's growth.
-3. A resource that was only renumbered never counts as new, and nor does one that was only renamed.
+3. A resource that was only renumbered never counts as new. Nor does one that was only renamed, unless
+   the new release uses its old path for another resource, because paths are matched first.
 4. What removing a feature would save never includes bytes that another feature still uses.
 5. Features that share some bytes pay equal shares of them, to within a byte, and nobody else pays
    for them.

@@ -39,7 +39,9 @@ A resource uses its 12-byte entry, and its payload or string with that one's 4-b
 also uses the entry that it points at. Bytes that several features use are divided equally among
 them. *Overhead* is the header, the padding, the tables' own entries, and whatever no resource uses.
 
-Resources are matched by path, and those that are left over by identical content.
+Resources are matched by path, and those that are left over by identical content. So a rename isn't
+seen if its old path is used again. Rename `tabs/a` to `tabs/b` and `tabs/b` to `tabs/c`, and the
+report has `tabs/a` removed, `tabs/b` edited and `tabs/c` added. The teams' totals are still right.
 
 | Cause | What happened to the resource |
 |-|-|

@@ -31,6 +31,11 @@ expect fates("a=1 b=2", "a=2 b=1") == "a>a b>b"
 expect fates("a=1", "tabs/b=1") == "a>tabs/b"
 expect fates("a=1", "b=2") == "-a +b"
 
+// Paths are matched first, so a rename isn't seen if either of its paths is in both releases.
+expect fates("tabs/a=1 tabs/b=2", "tabs/b=1 tabs/c=2") == "-tabs/a tabs/b>tabs/b +tabs/c"
+expect fates("a=1", "a=2 b=1") == "a>a +b"
+expect fates("a=1 b=2", "b=1") == "-a b>b"
+
 // A copy is new, and one resource can't be renamed twice.
 expect fates("b=1", "a=1 b=1") == "b>b +a"
 expect fates("a=1", "b=1 c=1") == "a>b +c"
