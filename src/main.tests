@@ -4,6 +4,8 @@ import server/scenarios {
   write_file,
 }
 import ./fixtures { draft_of, files_of, payload }
+import ./model
+import ./plans
 
 fn with_tool(scene: fn()) { scenarios.run(main, autostart: false, scene) }
 
@@ -39,6 +41,15 @@ test "map lists every byte and who pays for it" with scenarios {
       94 12 entry 12 (unowned) (unowned) ok
       """
     expect run_command("map r") == CommandResult { stdout: expected.replace(" ", "\t") + "\n" }
+  })
+}
+
+test "map prints what the model does, for any release" (seed: u64) with scenarios {
+  plan = plans.draw(seed)
+  with_tool(() => {
+    write_release("r", plan.files())
+    expect run_command("map r")
+      == CommandResult { stdout: model.byte_map(plan), stderr: model.warnings(plan, "r") }
   })
 }
 
