@@ -163,3 +163,27 @@ test "the new release's budgets decide the exit code" with scenarios {
     expect run_command("compare old gone") == refusal("gone/bundle.rsb: no such file or folder")
   })
 }
+
+// Cuts a report into its tables, and each of those into lines with one space between their words.
+fn tables_in(printed: Str) -> List<List<Text>> {
+  printed.split_text("\n\n").map(block => block.lines().map(line => line.words().list().join(" ")))
+}
+
+fn compare_plans(before: plans.Plan, after: plans.Plan, options: Str) -> CommandResult {
+  write_release("old", before.files())
+  write_release("new", after.files())
+  run_command("compare old new {options}")
+}
+
+test "teams, features and exit code are the model's" (first: u64, second: u64) with scenarios {
+  before = plans.draw(first)
+  after = plans.draw(second)
+  with_tool(() => {
+    outcome = compare_plans(before, after, "--all")
+    tables = tables_in(outcome.stdout)
+    expect tables[1] == model.team_table(before, after)
+    expect tables.last() == model.feature_table(after)
+    expect outcome.exit_code == model.exit_code(before, after)
+    expect outcome.stderr == model.warnings(before, "old") + model.warnings(after, "new")
+  })
+}

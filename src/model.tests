@@ -3,7 +3,7 @@
 import ./plans { Plan, parent_of }
 
 // A run of bytes, and the paths of the resources that read it.
-pub data Stretch { kind: Text, size: Int, readers: List<Text> = [] }
+data Stretch { kind: Text, size: Int, readers: List<Text> = [] }
 
 // The nearest listed path at or above this one decides.
 pub fn feature_of(plan: Plan, path: Str) -> Text {
@@ -34,7 +34,7 @@ fn add_padding(edit stretches: List<Stretch>, alignment: u32) {
   }
 }
 
-pub fn stretches_of(plan: Plan) -> List<Stretch> {
+fn stretches_of(plan: Plan) -> List<Stretch> {
   paths = resource_paths(plan)
   var stretches: List<Stretch> = [Stretch { kind: "header", size: 24 }]
   add_padding(edit stretches, plan.alignment)
@@ -68,7 +68,7 @@ fn dealt_to(name: Str, names: [Text], bytes: Int) -> Int {
   count
 }
 
-pub fn features_reading(plan: Plan, stretch: Stretch) -> List<Text> {
+fn features_reading(plan: Plan, stretch: Stretch) -> List<Text> {
   Set.of(stretch.readers.map(path => feature_of(plan, path))).keys().sorted()
 }
 
@@ -103,4 +103,97 @@ pub fn warnings(plan: Plan, folder: Str) -> Text {
     .filter(path => plan.entries.all(entry => entry.path != path))
     .map(path => "accountant: {folder}/owners.txt: warning: {path} isn't in the bundle\n")
     .join("")
+}
+
+// A resource, and what it pays in all.
+pub data Holding { path: Text, feature: Text, team: Text, content: Text, users: Int, share: Int }
+
+pub fn holdings_of(plan: Plan) -> List<Holding> {
+  stretches = stretches_of(plan)
+  resource_paths(plan).map(path => {
+    // The first of these is its content, since the entries end the file.
+    needed = stretches.filter(stretch => stretch.readers.has(path))
+    feature = feature_of(plan, path)
+    Holding {
+      path,
+      feature,
+      team: team_of(plan, feature),
+      content: match target_of(plan, path).body {
+        :payload(position) => plan.payloads[position]
+        :string(position) => plan.strings[position]
+        :nested_table | :alias(_) => panic("an alias points at a payload's or a string's entry")
+      },
+      users: features_reading(plan, needed[0]).size,
+      share: needed.sum(stretch => payment(plan, stretch, path)),
+    }
+  })
+}
+
+pub fn signed(bytes: Int) -> Text {
+  (if bytes > 0 { "+" } else { "" }) + bytes.with_commas()
+}
+
+fn growth_line(label: Str, before: Int, after: Int) -> Text {
+  "{label} {before.with_commas()} {after.with_commas()} {signed(after - before)}"
+}
+
+pub fn size_of(plan: Plan) -> Int { stretches_of(plan).sum(stretch => stretch.size) }
+
+pub fn overhead_of(plan: Plan) -> Int {
+  stretches_of(plan).sum(stretch => if stretch.readers.is_empty() { stretch.size } else { 0 })
+}
+
+pub data TeamRow { name: Text, before: Int, after: Int, budget: Int }
+
+// The team that grew most comes first.
+pub fn team_rows(before: Plan, after: Plan) -> List<TeamRow> {
+  olds = holdings_of(before)
+  news = holdings_of(after)
+  names = Set.of((olds + news).map(holding => copy holding.team) + after.budgets.keys()).keys()
+  rows = names.map(name => TeamRow {
+    name,
+    before: olds.filter(holding => holding.team == name).sum(holding => holding.share),
+    after: news.filter(holding => holding.team == name).sum(holding => holding.share),
+    budget: after.budgets.get(name) else 0,
+  })
+
+  rows.sorted_by(row => (row.before - row.after, copy row.name))
+}
+
+pub fn exit_code(before: Plan, after: Plan) -> u8 {
+  if team_rows(before, after).any(row => row.after > row.before + row.budget) { 1 } else { 0 }
+}
+
+// The report's tables are given as lines, with one space between their words.
+pub fn team_table(before: Plan, after: Plan) -> List<Text> {
+  var lines: List<Text> = ["Team Old New Growth Budget Verdict"]
+  for row in team_rows(before, after) {
+    excess = row.after - row.before - row.budget
+    verdict = if excess > 0 { "OVER by {excess.with_commas()}" } else { "ok" }
+    growth = growth_line(row.name, row.before, row.after)
+    lines.push("{growth} {row.budget.with_commas()} {verdict}")
+  }
+
+  lines.push(growth_line("(overhead)", overhead_of(before), overhead_of(after)))
+  lines.push(growth_line("Total", size_of(before), size_of(after)))
+  lines
+}
+
+fn savings_of(plan: Plan, feature: Str) -> Int {
+  stretches_of(plan)
+    .filter(stretch => features_reading(plan, stretch) == [copy feature])
+    .sum(stretch => stretch.size)
+}
+
+pub fn feature_table(plan: Plan) -> List<Text> {
+  holdings = holdings_of(plan)
+  features = Set.of(holdings.map(holding => copy holding.feature)).keys()
+  var lines: List<Text> = ["Feature Team Share Removing it saves"]
+  for feature in features.sorted_by(each => (-savings_of(plan, each), copy each)) {
+    share = holdings.filter(holding => holding.feature == feature).sum(holding => holding.share)
+    saved = savings_of(plan, feature)
+    lines.push("{feature} {team_of(plan, feature)} {share.with_commas()} {saved.with_commas()}")
+  }
+
+  lines
 }
