@@ -169,21 +169,28 @@ fn tables_in(printed: Str) -> List<List<Text>> {
   printed.split_text("\n\n").map(block => block.lines().map(line => line.words().list().join(" ")))
 }
 
-fn compare_plans(before: plans.Plan, after: plans.Plan, options: Str) -> CommandResult {
+fn expect_the_models_report(before: plans.Plan, after: plans.Plan, top: Size) {
   write_release("old", before.files())
   write_release("new", after.files())
-  run_command("compare old new {options}")
+  outcome = run_command("compare old new --top {top}")
+  expect tables_in(outcome.stdout) == model.report(before, after, top)
+  expect outcome.exit_code == model.exit_code(before, after)
+  expect outcome.stderr == model.warnings(before, "old") + model.warnings(after, "new")
 }
 
-test "teams, features and exit code are the model's" (first: u64, second: u64) with scenarios {
+test "compare prints what the model does" (first: u64, second: u64, top: u8) with scenarios {
+  with_tool(() => expect_the_models_report(plans.draw(first), plans.draw(second), top))
+}
+
+test "compare follows a change of owners" (first: u64, second: u64) with scenarios {
   before = plans.draw(first)
-  after = plans.draw(second)
-  with_tool(() => {
-    outcome = compare_plans(before, after, "--all")
-    tables = tables_in(outcome.stdout)
-    expect tables[1] == model.team_table(before, after)
-    expect tables.last() == model.feature_table(after)
-    expect outcome.exit_code == model.exit_code(before, after)
-    expect outcome.stderr == model.warnings(before, "old") + model.warnings(after, "new")
-  })
+  other = plans.draw(second)
+  after = plans.Plan {
+    ..before,
+    budgets: other.budgets,
+    teams: other.teams,
+    features: other.features,
+  }
+
+  with_tool(() => expect_the_models_report(before, after, 100))
 }

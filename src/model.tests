@@ -1,20 +1,20 @@
 // A slow model of the accounting, written from README.md and NOTES.md. It works on plans, and calls
 // none of the code that it checks.
-import ./plans { Plan, parent_of }
+import ./plans { Plan, last_name, parent_of }
 
 // A run of bytes, and the paths of the resources that read it.
 data Stretch { kind: Text, size: Int, readers: List<Text> = [] }
 
 // The nearest listed path at or above this one decides.
-pub fn feature_of(plan: Plan, path: Str) -> Text {
+fn feature_of(plan: Plan, path: Str) -> Text {
   if path.is_empty() { return "(unowned)" }
   plan.features.get(path) else feature_of(plan, parent_of(path))
 }
 
-pub fn team_of(plan: Plan, feature: Str) -> Text { plan.teams.get(feature) else "(unowned)" }
+fn team_of(plan: Plan, feature: Str) -> Text { plan.teams.get(feature) else "(unowned)" }
 
 // These are in order of feature and then of path, which is how ties are settled.
-pub fn resource_paths(plan: Plan) -> List<Text> {
+fn resource_paths(plan: Plan) -> List<Text> {
   plan.entries
     .filter(entry => entry.body != :nested_table)
     .map(entry => copy entry.path)
@@ -106,9 +106,9 @@ pub fn warnings(plan: Plan, folder: Str) -> Text {
 }
 
 // A resource, and what it pays in all.
-pub data Holding { path: Text, feature: Text, team: Text, content: Text, users: Int, share: Int }
+data Holding { path: Text, feature: Text, team: Text, content: Text, users: Int, share: Int }
 
-pub fn holdings_of(plan: Plan) -> List<Holding> {
+fn holdings_of(plan: Plan) -> List<Holding> {
   stretches = stretches_of(plan)
   resource_paths(plan).map(path => {
     // The first of these is its content, since the entries end the file.
@@ -129,7 +129,7 @@ pub fn holdings_of(plan: Plan) -> List<Holding> {
   })
 }
 
-pub fn signed(bytes: Int) -> Text {
+fn signed(bytes: Int) -> Text {
   (if bytes > 0 { "+" } else { "" }) + bytes.with_commas()
 }
 
@@ -137,16 +137,16 @@ fn growth_line(label: Str, before: Int, after: Int) -> Text {
   "{label} {before.with_commas()} {after.with_commas()} {signed(after - before)}"
 }
 
-pub fn size_of(plan: Plan) -> Int { stretches_of(plan).sum(stretch => stretch.size) }
+fn size_of(plan: Plan) -> Int { stretches_of(plan).sum(stretch => stretch.size) }
 
-pub fn overhead_of(plan: Plan) -> Int {
+fn overhead_of(plan: Plan) -> Int {
   stretches_of(plan).sum(stretch => if stretch.readers.is_empty() { stretch.size } else { 0 })
 }
 
-pub data TeamRow { name: Text, before: Int, after: Int, budget: Int }
+data TeamRow { name: Text, before: Int, after: Int, budget: Int }
 
 // The team that grew most comes first.
-pub fn team_rows(before: Plan, after: Plan) -> List<TeamRow> {
+fn team_rows(before: Plan, after: Plan) -> List<TeamRow> {
   olds = holdings_of(before)
   news = holdings_of(after)
   names = Set.of((olds + news).map(holding => copy holding.team) + after.budgets.keys()).keys()
@@ -164,8 +164,7 @@ pub fn exit_code(before: Plan, after: Plan) -> u8 {
   if team_rows(before, after).any(row => row.after > row.before + row.budget) { 1 } else { 0 }
 }
 
-// The report's tables are given as lines, with one space between their words.
-pub fn team_table(before: Plan, after: Plan) -> List<Text> {
+fn team_table(before: Plan, after: Plan) -> List<Text> {
   var lines: List<Text> = ["Team Old New Growth Budget Verdict"]
   for row in team_rows(before, after) {
     excess = row.after - row.before - row.budget
@@ -185,7 +184,7 @@ fn savings_of(plan: Plan, feature: Str) -> Int {
     .sum(stretch => stretch.size)
 }
 
-pub fn feature_table(plan: Plan) -> List<Text> {
+fn feature_table(plan: Plan) -> List<Text> {
   holdings = holdings_of(plan)
   features = Set.of(holdings.map(holding => copy holding.feature)).keys()
   var lines: List<Text> = ["Feature Team Share Removing it saves"]
@@ -196,4 +195,169 @@ pub fn feature_table(plan: Plan) -> List<Text> {
   }
 
   lines
+}
+
+// Returns the old resource that each new path continues, if there is one.
+fn predecessors(olds: [Holding], news: [Holding]) -> Map<Text, Holding> {
+  var found = Map<Text, Holding>()
+  for now in news {
+    if olds.first_where(was => was.path == now.path) is some(was) { found[now.path] = was }
+  }
+
+  for (same_feature, same_name) in [(true, true), (true, false), (false, true), (false, false)] {
+    for now in news {
+      candidate = olds.first_where(was => {
+        not found.values().has(was)
+          and was.content == now.content
+          and (was.feature == now.feature or not same_feature)
+          and (last_name(was.path) == last_name(now.path) or not same_name)
+      })
+
+      if not found.has(now.path) and candidate is some(was) { found[now.path] = was }
+    }
+  }
+
+  found
+}
+
+data Event { team: Text, bytes: Int, cause: Text, path: Text, detail: Text }
+
+fn Holding.event(self, bytes: Int, cause: Str, detail: Str) -> Event {
+  Event { team: @team, bytes, cause, path: @path, detail }
+}
+
+fn Holding.size_text(self) -> Text {
+  @content.size.with_noun("byte") + if @users == 1 { "" } else { ", shared by {@users} features" }
+}
+
+fn events_between(was: Holding, now: Holding) -> List<Event> {
+  var events = List<Event>()
+  if was.team != now.team {
+    events.push(was.event(-was.share, "handed over", "to {now.team}"))
+    events.push(now.event(was.share, "taken over", "from {was.team}"))
+  }
+
+  if was.path != now.path { events.push(now.event(0, "renamed", "was {was.path}")) }
+  if was.content != now.content {
+    detail = "was {was.size_text()}; now {now.size_text()}"
+    events.push(now.event(now.share - was.share, "edited", detail))
+  } else if was.share != now.share {
+    var detail = "its share went from {was.share.with_commas()} to {now.share.with_commas()}"
+    if was.users != now.users {
+      detail.add(", as its users went from {was.users} to {now.users.with_noun("feature")}")
+    }
+
+    events.push(now.event(now.share - was.share, "sharing", detail))
+  }
+
+  events
+}
+
+// Returns what happened to each resource, which may be nothing.
+fn histories(before: Plan, after: Plan) -> List<List<Event>> {
+  olds = holdings_of(before)
+  news = holdings_of(after)
+  found = predecessors(olds, news)
+  var all = List<List<Event>>()
+  for was in olds {
+    all.push(match news.first_where(now => found.get(now.path) == was) {
+      some(now) => events_between(was, now)
+      none => [was.event(-was.share, "removed", was.size_text())]
+    })
+  }
+
+  for now in news {
+    if not found.has(now.path) { all.push([now.event(now.share, "added", now.size_text())]) }
+  }
+
+  all
+}
+
+const causes: List<Text> = [
+  "added", "removed", "edited", "renamed", "sharing", "taken over", "handed over",
+]
+
+fn cause_table(before: Plan, after: Plan) -> List<Text> {
+  all = histories(before, after)
+  var lines: List<Text> = ["Cause Resources Growth"]
+  for cause in causes {
+    events = all.flat_map(history => history.filter(event => event.cause == cause))
+    if events.is_empty() { continue }
+    lines.push("{cause} {events.size} {signed(events.sum(event => event.bytes))}")
+  }
+
+  lines + [
+    "unchanged {all.count(history => history.is_empty())} 0",
+    "(overhead) {signed(overhead_of(after) - overhead_of(before))}",
+    "Total {signed(size_of(after) - size_of(before))}",
+  ]
+}
+
+fn team_section(row: TeamRow, events: [Event], top: Size) -> List<Text> {
+  var lines: List<Text> = ["{row.name}: {signed(row.after - row.before)}"]
+  var left = events.sorted_by(event => (-event.bytes.abs(), copy event.path))
+  while not left.is_empty() and lines.size <= top {
+    event = left.remove(0)
+    lines.push("{signed(event.bytes)} {event.cause} {event.path} ({event.detail})")
+  }
+
+  if not left.is_empty() {
+    bytes = left.sum(event => event.bytes)
+    lines.push("{signed(bytes)} other {left.size.with_noun("change")} that --all would list")
+  }
+
+  lines
+}
+
+fn unread_bytes(plan: Plan, kind: Str) -> Int {
+  stretches_of(plan)
+    .filter(stretch => stretch.kind == kind and stretch.readers.is_empty())
+    .sum(stretch => stretch.size)
+}
+
+fn overhead_section(before: Plan, after: Plan) -> List<Text> {
+  var lines: List<Text> = ["(overhead): {signed(overhead_of(after) - overhead_of(before))}"]
+  for (kind, label) in [
+    ("padding", "padding"),
+    ("table", "tables"),
+    ("string", "unused strings"),
+    ("payload", "unused payloads"),
+  ] {
+    growth = unread_bytes(after, kind) - unread_bytes(before, kind)
+    if growth != 0 { lines.push("{signed(growth)} {label}") }
+  }
+
+  lines
+}
+
+// What `compare` prints, as tables of lines with one space between their words.
+pub fn report(before: Plan, after: Plan, top: Size) -> List<List<Text>> {
+  growth = signed(size_of(after) - size_of(before))
+  all = histories(before, after)
+  var sections = team_rows(before, after).map(row => {
+    team_section(row, all.flat_map(history => history.filter(each => each.team == row.name)), top)
+  })
+
+  sections.push(overhead_section(before, after))
+
+  var tables: List<List<Text>> = [
+    ["From build {before.build} to build {after.build}: {growth} bytes"],
+  ]
+  tables.push(team_table(before, after))
+  tables.push(cause_table(before, after))
+  tables.append(sections.filter(section => section.size > 1))
+  tables.push(feature_table(after))
+  tables
+}
+
+test "the first hundred pairs of seeds have each cause, and each verdict" {
+  var seen = Set<Text>(), exit_codes = Set<u8>()
+  for seed in 0..100 {
+    before = plans.draw(u64(seed))
+    after = plans.draw(u64(seed + 1))
+    _ = exit_codes.add(exit_code(before, after))
+    for history in histories(before, after) { seen.extend(history.map(event => copy event.cause)) }
+  }
+
+  expect seen == Set.of(causes) and exit_codes.size == 2
 }
