@@ -15,6 +15,8 @@ SPEC.md is a short brief, so these were decided without the owner.
   report names those causes. Renaming a team hands all of its resources over to the new name.
 - **What about a resource that nobody owns?** It's charged to a team called `(unowned)`, whose
   budget is 0, so that leaving a resource off the list can't get growth past the budgets.
+- **Should a bundle have a checksum?** It has none, so rule 6 can only mean damage that breaks
+  FORMAT.md. A changed byte inside a payload makes another valid bundle, and shows as an edit.
 
 ## Rules that must always hold
 1. The teams' shares plus overhead add up to the file's exact size.

@@ -1,4 +1,6 @@
-// These bundles are written out by hand from FORMAT.md.
+// These bundles are written out by hand from FORMAT.md, apart from the generated ones at the end.
+import random
+import ./plans
 
 fn numbers(values: [u32]) -> List<u8> {
   var bytes = List<u8>()
@@ -86,4 +88,90 @@ fn nested(depth: u32) -> List<u8> {
 test "tables nest 64 deep and no deeper" {
   expect parse(nested(64)).tables[63] == Table { id: 63, parent: 62 }
   expect parse(nested(65)) fails Damage { problem: :too_deep, .. }
+}
+
+// A second reading of FORMAT.md, which only says yes or no. It leaves out the limit on nesting,
+// since a plan has too few entries to reach it.
+fn is_well_formed(bytes: [u8]) -> Bool {
+  if bytes.size < 24 or not bytes.starts_with("RSB1") { return false }
+  [_, _, alignment, payload_count, string_count, top_count] =
+    words_in(bytes[..24]) else return false
+  if not List.filled_by(32, power => 1 << power).has(alignment) { return false }
+
+  var at = end_of_padding(bytes, 24, alignment) else return false
+  for index in 0..payload_count + string_count {
+    size = Int(bytes.le32(at) else return false)
+    content = bytes.slice(at + 4, at + 4 + size) else return false
+    at += 4 + size
+    if index < payload_count {
+      at = end_of_padding(bytes, at, alignment) else return false
+    } else if content.utf8() is none {
+      return false
+    }
+  }
+
+  if (bytes.size - at) % 12 != 0 { return false }
+  entries = bytes[at..].chunks(12).map(entry => words_in(entry))
+  var entries_due = top_count
+  for entry in entries {
+    [id, tag, value] = entry else return false
+    is_valid = match tag {
+      0 => true
+      1 => value < payload_count
+      2 => value < string_count
+      3 => entries.any(target => target[0] == value and target[1] is 1 | 2)
+      else => false
+    }
+
+    if entries_due == 0 or not is_valid or entries.count(each => each[0] == id) > 1 { return false }
+    entries_due += if tag == 0 { value - 1 } else { -1 }
+  }
+
+  entries_due == 0
+}
+
+fn words_in(bytes: [u8]) -> List<Int> {
+  bytes.chunks(4).map(word => Int(word.le32(0) else panic("a word has four bytes")))
+}
+
+fn end_of_padding(bytes: [u8], from: Int, alignment: Int) -> Int? {
+  var at = from
+  while at % alignment != 0 {
+    if bytes.get(at) != 0 { return none }
+    at += 1
+  }
+
+  at
+}
+
+fn is_accepted(bytes: [u8]) -> Bool {
+  _ = parse(bytes) catch _ { return false }
+  true
+}
+
+test "a changed bundle is refused exactly if it breaks the format" (seed: u64) {
+  whole = plans.draw(seed).files().bundle
+  expect is_well_formed(whole) and is_accepted(whole)
+
+  var rng = random.new(seed)
+  for _ in 0..40 {
+    // Most changes go near the ends, where the header and the entries are.
+    near_start = rng.below(min(whole.size, 48))
+    near_end = whole.size - 1 - rng.below(min(whole.size, 120))
+    at = [near_start, near_end, rng.below(whole.size)][rng.below(3)]
+    var bytes = copy whole
+    match rng.below(8) {
+      0 => bytes.truncate(at)
+      1 => bytes.insert(at, 0)
+      2 => _ = bytes.remove(at)
+      3 => bytes[at] ^= u8(1 << rng.below(8))
+      else => bytes[at] = u8(rng.below(5))
+    }
+
+    expect is_accepted(bytes) == is_well_formed(bytes)
+  }
+}
+
+test "a bundle has no checksum, so damage inside a payload reads as other content" {
+  expect parse(example_with(28, 'I')).resources[0].content != parse(example()).resources[0].content
 }

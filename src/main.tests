@@ -68,8 +68,23 @@ test "bad input is refused, with its file and its place" with scenarios {
     expect run_command("map r")
       == refusal("r/names.txt: it's for build 2, but the bundle is build 1")
 
+    write_release("r", release.Files { ..good, names: good.names.replace("logo", "icon") })
+    expect run_command("map r") == refusal("r/names.txt: two ids have the path icon")
+
     write_release("r", release.Files { ..good, owners: "feature tabs ui" })
     expect run_command("map r") == refusal("r/owners.txt: line 1: team ui hasn't been declared")
+  })
+}
+
+test "compare prints nothing if either release is bad" with scenarios {
+  with_tool(() => {
+    good = small_release()
+    write_release("good", good)
+    write_release("bad", release.Files { ..good, names: "build 1" })
+    outcome = run_command(each("compare good bad", "compare bad good"))
+    expect outcome.exit_code == 2 and outcome.stdout.is_empty()
+    expect outcome.stderr.starts_with("accountant: bad/names.txt: id ")
+    expect outcome.stderr.ends_with(" has no name\n")
   })
 }
 
