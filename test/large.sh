@@ -47,3 +47,24 @@ expect_equal "mapped bytes" "$(awk -F '\t' '
   $1 != offset && $1 != sum { gaps++ }
   { offset = $1; sum += $4 }
   END { printf "%d with %d gaps", sum, gaps }' map)" "$new_size with 0 gaps"
+
+# The map says who uses each part, which is enough to work out the features' table again.
+awk -F '\t' '
+  NR == 1 || $5 == "(overhead)" { next }
+  { share[$6] += $4; team[$6] = $5; size[$1] = $2 }
+  !($1 in user) { user[$1] = $6 }
+  user[$1] != $6 { is_shared[$1] = 1 }
+  END {
+    for (offset in user) if (!(offset in is_shared)) saved[user[offset]] += size[offset]
+    for (name in share) printf "%s %s %d %d\n", name, team[name], share[name], saved[name]
+  }' map | sort > mapped_features
+expect_equal "features" "$(awk '
+  inside { print $1, $2, $3, $4 }
+  $1 == "Feature" { inside = 1 }' report | sort)" "$(cat mapped_features)"
+
+expect_equal "teams' shares" "$(awk '
+  $1 == "(overhead)" { exit }
+  inside { print $1, $3 }
+  $1 == "Team" { inside = 1 }' report | sort)" "$(awk '
+  { share[$2] += $3 }
+  END { for (name in share) printf "%s %d\n", name, share[name] }' mapped_features | sort)"

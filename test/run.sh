@@ -27,6 +27,14 @@ expect_text out 'OVER by 174,713'
 expect_exit 0 "$PROGRAM" compare demo/new demo/new
 expect_text out 'From build 4101 to build 4101: 0 bytes'
 
+# A report that's lost mustn't pass for a verdict on the budgets.
+if [ -w /dev/full ]; then
+  expect_exit 3 sh -c '"$PROGRAM" compare demo/new demo/new > /dev/full'
+  expect_text err 'the output is incomplete'
+fi
+
+expect_exit 2 "$PROGRAM" compare demo/old demo/new --top many
+
 cp demo/old/names.txt demo/new/names.txt
 expect_exit 2 "$PROGRAM" compare demo/old demo/new
 expect_text err "it's for build 4100, but the bundle is build 4101"
