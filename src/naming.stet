@@ -11,9 +11,19 @@ pub data Resource {
   parts: List<Size>,  // As in `bundle.Resource`.
 }
 
-pub data Named {
-  resources: List<Resource>,  // By feature, and then by path.
-  stale_paths: List<Text>,    // These are in the ownership list, but not in the bundle.
+pub type Named {
+  pub readonly resources: List<Resource>,  // By feature, and then by path.
+  pub readonly stale_paths: List<Text>,  // These are in the ownership list, but not in the bundle.
+}
+  claim is_sorted_by_feature(@resources)
+  claim @resources.all_distinct(resource => resource.path)
+
+pub spec fn is_sorted_by_feature(resources: [Resource]) -> Bool {
+  every later in 0..resources.size {
+    every earlier in 0..later {
+      resources[earlier].owner.feature <= resources[later].owner.feature
+    }
+  }
 }
 
 // A way in which a name list doesn't fit its bundle.
@@ -37,6 +47,12 @@ type Namer {
 }
 
 fn Namer.place(edit self, id: u32, parent: Size?) -> Place {
+  claim if succeeds {
+    not (old @paths).has(result.path) and @paths.has(result.path)
+  }
+
+  claim every path in old @paths { @paths.has(path) }
+
   name = @names.by_id.get(id) else fail Mismatch.unnamed(id)
   inherited = if parent is some(position) {
     Place { path: "{@tables[position].path}/{name}", owner: @tables[position].owner }
@@ -50,6 +66,16 @@ fn Namer.place(edit self, id: u32, parent: Size?) -> Place {
 }
 
 pub fn name_resources(packed: Bundle, name_list: Names, owner_list: Owners) -> Named {
+  claim if name_list.build != packed.build { fails }
+
+  // No resource is lost or made up, and each keeps its content and the parts that it needs.
+  claim if succeeds {
+    is_permutation(
+      result.resources.map(resource => (resource.content, resource.parts)),
+      packed.resources.map(stored => (stored.content, stored.parts)),
+    )
+  }
+
   if name_list.build != packed.build { fail Mismatch.other_build(name_list.build, packed.build) }
 
   var namer = Namer { names: name_list, owners: owner_list }
@@ -58,10 +84,17 @@ pub fn name_resources(packed: Bundle, name_list: Names, owner_list: Owners) -> N
     namer.tables.push(place)
   }
 
-  var resources = packed.resources.map(stored => {
+  var resources = List<Resource>()
+  resources.reserve(packed.resources.size)
+  for index, stored in packed.resources {
+    invariant resources.all_distinct(resource => resource.path)
+    invariant every resource in resources { namer.paths.has(resource.path) }
+    invariant resources.map(resource => (resource.content, resource.parts))
+      == packed.resources[..index].map(each => (each.content, each.parts))
+
     Place { path, owner } = namer.place(stored.id, stored.parent)
-    Resource { path, owner, content: stored.content, parts: stored.parts }
-  })
+    resources.push(Resource { path, owner, content: stored.content, parts: stored.parts })
+  }
 
   resources.sort_by(resource => (resource.owner.feature[..], resource.path[..]))
   stale_paths = owner_list.features.keys().filter(path => not namer.paths.has(path))
