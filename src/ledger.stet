@@ -1,6 +1,8 @@
 // Divides the bytes of one bundle among the resources that use them.
+part proofs/ledger
+
 import ./bundle { Bundle, Content, Kind }
-import ./naming { Resource }
+import ./naming { Named, Resource, needs }
 import ./owners { Owner }
 
 // What one resource pays for one part. `payer` is the resource's position.
@@ -60,17 +62,64 @@ fn split(bytes: Size, count: Size) -> List<Size> {
   shares
 }
 
+spec fn feature_at(resources: [Resource], position: Int) -> Str {
+  resource = resources.get(position) else return ""
+  resource.owner.feature
+}
+
+// What a feature pays, through all of its resources.
+spec fn paid_by(feature: Str, payments: [Payment], resources: [Resource]) -> Int {
+  payments.sum(each => if feature_at(resources, each.payer) == feature { each.bytes } else { 0 })
+}
+
 // Splits a part among the features that use it, and then each feature's share among its resources.
-// A feature's users have to be next to each other.
 fn divide(part: bundle.Part, users: [Size], resources: [Resource]) -> PaidPart {
+  proved require every user in users { user < resources.size }
+  proved require is_in_feature_order(users, resources)
+
   claim result.payments.sum(payment => payment.bytes) + result.overhead() == part.size
+  claim result.kind == part.kind and result.size == part.size
+  claim result.payments.is_empty() == users.is_empty()
+
+  // Only the users pay, and their features pay the same to within a byte.
+  claim every payment in result.payments { users.has(payment.payer) }
+  claim every a in users {
+    every b in users {
+      paid_by(feature_at(resources, a), result.payments, resources)
+        <= paid_by(feature_at(resources, b), result.payments, resources) + 1
+    }
+  }
 
   features = users.chunks_by(user => resources[user].owner.feature[..])
+  prove users.map(user => resources[user].owner.feature[..])
+    == users.map(user => feature_at(resources, user))
+  prove features == users.chunks_by(user => feature_at(resources, user))
+  prove are_features_of(features, users, resources) by { runs_are_features(users, resources) }
   var payments = List<Payment>()
   if not features.is_empty() {
     feature_shares = split(part.size, features.size)
     for index, payers in features {
-      payments.append(divide_evenly(feature_shares[index], payers))
+      invariant every payment in payments { users.has(payment.payer) }
+      invariant every at, run in features {
+        paid_by(feature_at(resources, run[0]), payments, resources)
+          == if at < index { feature_shares[at] } else { 0 }
+      }
+
+      own = divide_evenly(feature_shares[index], payers)
+      prove every payment in own {
+        feature_at(resources, payment.payer) == feature_at(resources, payers[0])
+      }
+
+      prove every run in features {
+        paid_by(feature_at(resources, run[0]), own, resources)
+          == if feature_at(resources, run[0]) == feature_at(resources, payers[0]) {
+            feature_shares[index]
+          } else {
+            0
+          }
+      }
+
+      payments.append(own)
     }
   }
 
@@ -79,6 +128,7 @@ fn divide(part: bundle.Part, users: [Size], resources: [Resource]) -> PaidPart {
 
 fn divide_evenly(bytes: Size, payers: [Size]) -> List<Payment> {
   claim result.sum(payment => payment.bytes) == bytes and not result.is_empty()
+  claim every payment in result { payers.has(payment.payer) }
 
   shares = split(bytes, payers.size)
   var payments = List<Payment>()
@@ -87,15 +137,74 @@ fn divide_evenly(bytes: Size, payers: [Size]) -> List<Payment> {
   payments
 }
 
-// The resources have to be sorted by feature, as `naming` leaves them.
-pub fn Ledger.new(packed: Bundle, resources: [Resource]) -> Ledger {
-  claim result.size == packed.size
+fn users_of_parts(part_count: Size, resources: [Resource]) -> List<List<Size>> {
+  claim result.size == part_count
+  claim every part, users in result { are_users_of(part, users, resources) }
 
-  var users = List.filled(packed.parts.size, List<Size>())
+  var users = List.filled(part_count, List<Size>())
   for position, resource in resources {
-    for part in resource.parts { users[part].push(position) }
+    invariant users.size == part_count
+    invariant every part, found in users { are_users_of(part, found, resources[..position]) }
+
+    for index, part in resource.parts {
+      invariant users.size == part_count
+      invariant every each, found in users {
+        every user in found { user <= position and needs(resources[user], each) }
+      }
+
+      invariant every each, found in users {
+        every at in 0..position {
+          if needs(resources[at], each) { found.has(at) }
+        }
+      }
+
+      invariant every done in resource.parts[..index] {
+        done < part_count and users[done].has(position)
+      }
+
+      invariant every found in users {
+        every later in 0..found.size {
+          every earlier in 0..later { found[earlier] <= found[later] }
+        }
+      }
+
+      users[part].push(position)
+    }
   }
 
+  users
+}
+
+// Rule 5, for the part at this position. The features that need it pay for all of it, in shares
+// that differ by at most a byte, and no other resource pays. It's overhead only if nothing needs
+// it.
+pub spec fn is_fair(part: PaidPart, position: Int, resources: [Resource]) -> Bool {
+  (every payment in part.payments {
+    payment.payer < resources.size and needs(resources[payment.payer], position)
+  })
+    and (every resource in resources {
+      if needs(resource, position) {
+        part.payments.sum(payment => payment.bytes) == part.size and part.payments.size > 0
+      }
+    })
+    and every a in resources {
+      every b in resources {
+        if needs(a, position) and needs(b, position) {
+          paid_by(a.owner.feature, part.payments, resources)
+            <= paid_by(b.owner.feature, part.payments, resources) + 1
+        }
+      }
+    }
+}
+
+pub fn Ledger.new(packed: Bundle, named: Named) -> Ledger {
+  claim result.size == packed.size and result.parts.size == packed.parts.size
+  claim every position, part in result.parts {
+    part.size == packed.parts[position].size and is_fair(part, position, named.resources)
+  }
+
+  resources = named.resources
+  users = users_of_parts(packed.parts.size, resources)
   var parts = List<PaidPart>()
   var accounts = resources.map(resource => Account {
     path: resource.path,
@@ -108,8 +217,13 @@ pub fn Ledger.new(packed: Bundle, resources: [Resource]) -> Ledger {
   for position, part in packed.parts {
     invariant accounts.sum(account => account.share) + overhead_in(parts)
       == packed.parts[..position].sum(each => each.size)
+    invariant parts.size == position
+    invariant every at, done in parts {
+      done.size == packed.parts[at].size and is_fair(done, at, resources)
+    }
 
     paid = divide(part, users[position], resources)
+    prove is_fair(paid, position, resources)
     charge(edit accounts, paid)
     parts.push(paid)
   }

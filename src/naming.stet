@@ -11,6 +11,11 @@ pub data Resource {
   parts: List<Size>,  // As in `bundle.Resource`.
 }
 
+// True if loading the resource reads the part at this position.
+pub spec fn needs(resource: Resource, position: Int) -> Bool {
+  any part in resource.parts { part == position }
+}
+
 pub type Named {
   pub readonly resources: List<Resource>,  // By feature, and then by path.
   pub readonly stale_paths: List<Text>,  // These are in the ownership list, but not in the bundle.

@@ -44,7 +44,7 @@ pub fn Release.new(files: Files) -> Release {
 
   Release {
     build: packed.build,
-    ledger: Ledger.new(packed, named.resources),
+    ledger: Ledger.new(packed, named),
     owners: owner_list,
     savings: savings.by_feature(packed.parts, named.resources),
     stale_paths: named.stale_paths,

@@ -1,6 +1,6 @@
 // Works out what removing each feature would save.
 import ./bundle { Part }
-import ./naming { Resource }
+import ./naming { Resource, needs }
 
 type Usage = unused | only(feature: Text) | several
 
@@ -10,10 +10,6 @@ fn Usage.with_user(self, user: Str) -> Usage {
     :only(feature) if feature == user => self
     :only(_) | :several => :several
   }
-}
-
-spec fn needs(resource: Resource, position: Int) -> Bool {
-  any part in resource.parts { part == position }
 }
 
 spec fn is_needed(position: Int, resources: [Resource]) -> Bool {

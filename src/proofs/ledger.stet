@@ -1,0 +1,63 @@
+// The terms and the lemma that the proof of rule 5 goes through.
+part of ledger
+
+// True if `users` has the positions of just those resources that need this part, in order.
+spec fn are_users_of(part: Int, users: [Size], resources: [Resource]) -> Bool {
+  (every user in users { user < resources.size and needs(resources[user], part) })
+    and (every position, resource in resources {
+      if needs(resource, part) { users.has(position) }
+    })
+    and every later in 0..users.size {
+      every earlier in 0..later { users[earlier] <= users[later] }
+    }
+}
+
+spec fn is_in_feature_order(users: [Size], resources: [Resource]) -> Bool {
+  every later in 0..users.size {
+    every earlier in 0..later {
+      feature_at(resources, users[earlier]) <= feature_at(resources, users[later])
+    }
+  }
+}
+
+// Each run is the users in one feature, and no feature has two.
+spec fn are_features_of(runs: [[Size]], users: [Size], resources: [Resource]) -> Bool {
+  (every run in runs {
+    run.size > 0 and every user in run {
+      users.has(user) and feature_at(resources, user) == feature_at(resources, run[0])
+    }
+  })
+    and (every user in users {
+      any run in runs { feature_at(resources, user) == feature_at(resources, run[0]) }
+    })
+    and every later in 0..runs.size {
+      every earlier in 0..later {
+        feature_at(resources, runs[later][0]) != feature_at(resources, runs[earlier][0])
+      }
+    }
+}
+
+// Sorting puts a feature's users next to each other, so cutting them into runs finds the features.
+proof fn runs_are_features(users: [Size], resources: [Resource]) {
+  require is_in_feature_order(users, resources)
+  decreases users.size
+
+  claim are_features_of(users.chunks_by(user => feature_at(resources, user)), users, resources)
+
+  if users.size > 0 {
+    runs = users.chunks_by(user => feature_at(resources, user))
+    rest = users[runs[0].size..]
+    prove runs[0] == users[..runs[0].size]
+    prove runs[1..] == rest.chunks_by(user => feature_at(resources, user))
+    prove every user in runs[0] {
+      feature_at(resources, user) == feature_at(resources, users[0])
+    }
+
+    prove rest.size == 0 or feature_at(resources, rest[0]) != feature_at(resources, users[0])
+    prove every user in rest {
+      feature_at(resources, user) != feature_at(resources, users[0])
+    }
+
+    runs_are_features(rest, resources)
+  }
+}
