@@ -26,8 +26,31 @@ pub type Ledger {
   pub readonly accounts: List<Account>,  // One for each resource, in the same order.
 }
   claim @accounts.sum(account => account.share) + overhead_in(@parts) == @size
+  claim @accounts.all_distinct(account => account.path)
 
-spec fn overhead_in(parts: [PaidPart]) -> Int { parts.sum(part => part.overhead()) }
+  // An account's share is what that resource pays for the parts, and nothing else.
+  claim every payer, account in @accounts { account.share == charged_to(payer, @parts) }
+
+spec fn overhead_in(parts: [PaidPart]) -> Int {
+  parts.sum(part => if part.payments.size == 0 { part.size } else { 0 })
+}
+
+spec fn bytes_from(payer: Int, payments: [Payment]) -> Int {
+  payments.sum(payment => if payment.payer == payer { payment.bytes } else { 0 })
+}
+
+spec fn charged_to(payer: Int, parts: [PaidPart]) -> Int {
+  parts.sum(part => bytes_from(payer, part.payments))
+}
+
+// True if each account stands for the resource at the same position.
+pub spec fn are_accounts_of(accounts: [Account], resources: [Resource]) -> Bool {
+  accounts.size == resources.size and every position, account in accounts {
+    account.path == resources[position].path
+      and account.owner == resources[position].owner
+      and account.content == resources[position].content
+  }
+}
 
 pub fn PaidPart.overhead(self) -> Size {
   if @payments.is_empty() { @size } else { 0 }
@@ -199,6 +222,7 @@ pub spec fn is_fair(part: PaidPart, position: Int, resources: [Resource]) -> Boo
 
 pub fn Ledger.new(packed: Bundle, named: Named) -> Ledger {
   claim result.size == packed.size and result.parts.size == packed.parts.size
+  claim are_accounts_of(result.accounts, named.resources)
   claim every position, part in result.parts {
     part.size == packed.parts[position].size and is_fair(part, position, named.resources)
   }
@@ -218,6 +242,8 @@ pub fn Ledger.new(packed: Bundle, named: Named) -> Ledger {
     invariant accounts.sum(account => account.share) + overhead_in(parts)
       == packed.parts[..position].sum(each => each.size)
     invariant parts.size == position
+    invariant are_accounts_of(accounts, resources)
+    invariant every payer, account in accounts { account.share == charged_to(payer, parts) }
     invariant every at, done in parts {
       done.size == packed.parts[at].size and is_fair(done, at, resources)
     }
@@ -235,7 +261,23 @@ fn charge(edit accounts: List<Account>, part: PaidPart) {
   claim accounts.sum(account => account.share)
     == (old accounts).sum(account => account.share) + part.payments.sum(payment => payment.bytes)
 
-  for payment in part.payments {
+  claim accounts.size == (old accounts).size
+  claim every payer, was in old accounts {
+    accounts[payer].share == was.share + bytes_from(payer, part.payments)
+      and accounts[payer].path == was.path
+      and accounts[payer].owner == was.owner
+      and accounts[payer].content == was.content
+  }
+
+  for index, payment in part.payments {
+    invariant accounts.size == (old accounts).size
+    invariant every payer, was in old accounts {
+      accounts[payer].share == was.share + bytes_from(payer, part.payments[..index])
+        and accounts[payer].path == was.path
+        and accounts[payer].owner == was.owner
+        and accounts[payer].content == was.content
+    }
+
     edit account = accounts[payment.payer]
     account.share += payment.bytes
     if part.kind is :payload | :string { account.feature_count = part.feature_count }
