@@ -1,6 +1,6 @@
 // Adds up two releases team by team, and files each change under its team.
 import ./changes { Change, bytes_for }
-import ./ledger { Account, Ledger }
+import ./ledger { Account, Ledger, overhead_in }
 import ./matching { Fate, growth_for, share_for }
 import ./owners { Budget }
 
@@ -39,18 +39,43 @@ spec fn unexplained(teams: Teams, name: Str) -> Int {
   team.after - team.before - team.changes.sum(change => change.bytes)
 }
 
+// The shares of a team's own resources.
+spec fn share_of(name: Str, accounts: [Account]) -> Int {
+  accounts.sum(account => share_for(name, account))
+}
+
+// A team's old share, new share and budget. One that isn't there has nothing but zeros.
+spec fn figures(teams: Teams, name: Str) -> (Int, Int, Int) {
+  team = teams.get(name) else return (0, 0, 0)
+  (team.before, team.after, team.budget)
+}
+
+// True if each team has the shares of its own resources, and the budget that's listed for it.
+spec fn are_figures_right(
+  teams: Teams,
+  before: [Account],
+  after: [Account],
+  budgets: Map<Text, Budget>,
+) -> Bool {
+  every name: Text {
+    figures(teams, name)
+      == (share_of(name, before), share_of(name, after), budgets.get(name) else 0)
+  }
+}
+
 fn add_up_shares(before: [Account], after: [Account], budgets: Map<Text, Budget>) -> Teams {
   claim total_before(result) == before.sum(account => account.share)
   claim total_after(result) == after.sum(account => account.share)
-  claim every name: Text {
-    unexplained(result, name)
-      == after.sum(now => share_for(name, now)) - before.sum(was => share_for(name, was))
-  }
+  claim are_figures_right(result, before, after, budgets)
+  claim every _, team in result { team.changes.is_empty() }
 
   var teams = Teams()
   for name, budget in budgets {
     invariant total_before(teams) == 0 and total_after(teams) == 0
-    invariant every each: Text { unexplained(teams, each) == 0 }
+    invariant every _, team in teams { team.changes.is_empty() }
+    invariant every each: Text {
+      figures(teams, each) == (0, 0, if _rest.has(each) { 0 } else { budgets.get(each) else 0 })
+    }
 
     team_named(edit teams, name).budget = budget
   }
@@ -58,9 +83,8 @@ fn add_up_shares(before: [Account], after: [Account], budgets: Map<Text, Budget>
   for index, account in before {
     invariant total_before(teams) == before[..index].sum(was => was.share)
     invariant total_after(teams) == 0
-    invariant every name: Text {
-      unexplained(teams, name) == -before[..index].sum(was => share_for(name, was))
-    }
+    invariant every _, team in teams { team.changes.is_empty() }
+    invariant are_figures_right(teams, before[..index], [], budgets)
 
     team_named(edit teams, account.owner.team).before += account.share
   }
@@ -68,10 +92,8 @@ fn add_up_shares(before: [Account], after: [Account], budgets: Map<Text, Budget>
   for index, account in after {
     invariant total_before(teams) == before.sum(was => was.share)
     invariant total_after(teams) == after[..index].sum(now => now.share)
-    invariant every name: Text {
-      unexplained(teams, name)
-        == after[..index].sum(now => share_for(name, now)) - before.sum(was => share_for(name, was))
-    }
+    invariant every _, team in teams { team.changes.is_empty() }
+    invariant are_figures_right(teams, before, after[..index], budgets)
 
     team_named(edit teams, account.owner.team).after += account.share
   }
@@ -80,6 +102,7 @@ fn add_up_shares(before: [Account], after: [Account], budgets: Map<Text, Budget>
 }
 
 fn file_changes(edit teams: Teams, explanation: [Change]) {
+  claim every name: Text { figures(teams, name) == figures(old teams, name) }
   claim total_before(teams) == total_before(old teams)
   claim total_after(teams) == total_after(old teams)
   claim every name: Text {
@@ -88,6 +111,7 @@ fn file_changes(edit teams: Teams, explanation: [Change]) {
   }
 
   for index, change in explanation {
+    invariant every name: Text { figures(teams, name) == figures(old teams, name) }
     invariant total_before(teams) == total_before(old teams)
     invariant total_after(teams) == total_after(old teams)
     invariant every name: Text {
@@ -101,8 +125,15 @@ fn file_changes(edit teams: Teams, explanation: [Change]) {
 
 pub fn compare(before: Ledger, after: Ledger, budgets: Map<Text, Budget>) -> Comparison {
   // In each release, the teams' shares plus overhead are the whole file.
-  claim total_before(result.teams) + before.overhead() == before.size
-  claim total_after(result.teams) + after.overhead() == after.size
+  claim total_before(result.teams) + overhead_in(before.parts) == before.size
+  claim total_after(result.teams) + overhead_in(after.parts) == after.size
+
+  claim are_figures_right(result.teams, before.accounts, after.accounts, budgets)
+
+  // Nobody gets past the check by being left out of it, and nobody is blamed for another's growth.
+  claim result.is_within_budgets() == every name: Text {
+    share_of(name, after.accounts) - share_of(name, before.accounts) <= (budgets.get(name) else 0)
+  }
 
   // A team's changes are its whole growth.
   claim every _, team in result.teams {
@@ -112,7 +143,8 @@ pub fn compare(before: Ledger, after: Ledger, budgets: Map<Text, Budget>) -> Com
   var teams = add_up_shares(before.accounts, after.accounts, budgets), unchanged_count = 0
   fates = matching.match_up(before.accounts, after.accounts)
   for index, fate in fates {
-    // Filing changes leaves both releases' totals alone.
+    // Filing changes leaves every figure alone.
+    invariant are_figures_right(teams, before.accounts, after.accounts, budgets)
     invariant total_after(teams) == after.accounts.sum(account => account.share)
     invariant total_before(teams) == before.accounts.sum(account => account.share)
     invariant every name: Text {

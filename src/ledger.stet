@@ -31,7 +31,7 @@ pub type Ledger {
   // An account's share is what that resource pays for the parts, and nothing else.
   claim every payer, account in @accounts { account.share == charged_to(payer, @parts) }
 
-spec fn overhead_in(parts: [PaidPart]) -> Int {
+pub spec fn overhead_in(parts: [PaidPart]) -> Int {
   parts.sum(part => if part.payments.size == 0 { part.size } else { 0 })
 }
 
