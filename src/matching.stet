@@ -1,4 +1,6 @@
 // Works out which resource of the old release became which of the new one. It never sees an id.
+part proofs/matching
+
 import ./bundle { Content }
 import ./ledger { Account }
 
@@ -6,34 +8,6 @@ pub type Fate = removed(Account) | added(Account) | kept(before: Account, after:
 
 // For each new account, the position of the old one that it continues, if any.
 type Partners = List<Size?>
-
-spec fn has_unique_paths(accounts: [Account]) -> Bool {
-  accounts.all_distinct(account => account.path)
-}
-
-// True if equal paths are paired, any other pair has the same content, and nothing is paired twice.
-spec fn is_pairing(partners: [Size?], before: [Account], after: [Account]) -> Bool {
-  partners.size == after.size
-    and (every index, now in after {
-      every position, was in before {
-        if was.path == now.path { partners[index] == position }
-      }
-    })
-    and (every index, partner in partners {
-      if partner is some(position) {
-        position < before.size
-          and (before[position].path == after[index].path
-            or before[position].content == after[index].content)
-      }
-    })
-    and every index, partner in partners {
-      every earlier in 0..index { partner is none or partners[earlier] != partner }
-    }
-}
-
-spec fn is_paired(position: Int, partners: [Size?]) -> Bool {
-  any partner in partners { partner is some(each) and each == position }
-}
 
 fn partners_by_path(before: [Account], after: [Account]) -> Partners {
   proved require has_unique_paths(before) and has_unique_paths(after)
@@ -71,28 +45,12 @@ fn Likeness.clue(self, account: Account) -> Clue {
   }
 }
 
-// True if each candidate has no partner yet, and is listed once, under its own clue.
-spec fn are_waiting(
-  candidates: Map<Clue, List<Size>>,
-  partners: [Size?],
-  before: [Account],
-  likeness: Likeness,
-) -> Bool {
-  every clue, waiting in candidates {
-    every at, position in waiting {
-      position < before.size
-        and not is_paired(position, partners)
-        and likeness.clue(before[position]) == clue
-        and every earlier in 0..at { waiting[earlier] > position }
-    }
-  }
-}
-
 // Pairs accounts that have no partner yet. Equally good candidates are taken in order.
 fn add_renames(edit partners: Partners, before: [Account], after: [Account], likeness: Likeness) {
   proved require is_pairing(partners, before, after)
 
   claim is_pairing(partners, before, after)
+  claim if likeness == :renamed { has_every_rename(partners, before, after) }
 
   var is_taken = List.filled(before.size, false)
   for index, partner in partners {
@@ -104,6 +62,11 @@ fn add_renames(edit partners: Partners, before: [Account], after: [Account], lik
 
   var candidates = Map<Clue, List<Size>>()
   for position, account in reverse before {
+    invariant every at in position..before.size {
+      is_paired(at, partners)
+        or (candidates.get(likeness.clue(before[at])) is some(waiting) and waiting.has(at))
+    }
+
     invariant are_waiting(candidates, partners, before, likeness)
     invariant every _, waiting in candidates {
       every each in waiting { each >= position }
@@ -117,6 +80,15 @@ fn add_renames(edit partners: Partners, before: [Account], after: [Account], lik
   for index, account in after {
     invariant is_pairing(partners, before, after)
     invariant are_waiting(candidates, partners, before, likeness)
+    invariant every at, was in before {
+      is_paired(at, partners) or (candidates.get(likeness.clue(was)) is some(left) and left.has(at))
+    }
+
+    invariant every done in 0..index {
+      if partners[done] is none and candidates.get(likeness.clue(after[done])) is some(left) {
+        left.size == 0
+      }
+    }
 
     if partners[index] is not none { continue }
     edit waiting = candidates.get(likeness.clue(account)) else continue
@@ -136,6 +108,45 @@ pub spec fn growth_for(team: Str, fate: Fate) -> Int {
   }
 }
 
+spec fn has_unique_paths(accounts: [Account]) -> Bool {
+  accounts.all_distinct(account => account.path)
+}
+
+pub spec fn has_path(accounts: [Account], path: Str) -> Bool {
+  any account in accounts { account.path == path }
+}
+
+// 1 if the account has this content, at a path that the other release doesn't have.
+spec fn unmatched(account: Account, content: Content, others: [Account]) -> Int {
+  if account.content == content and not has_path(others, account.path) { 1 } else { 0 }
+}
+
+// How many more resources have this content at new paths than had it at paths that are gone. A
+// rename puts one on each side, so it leaves this alone.
+pub spec fn surplus(content: Content, before: [Account], after: [Account]) -> Int {
+  after.sum(now => unmatched(now, content, before))
+    - before.sum(was => unmatched(was, content, after))
+}
+
+spec fn is_addition_of(content: Content, fate: Fate) -> Bool {
+  fate is :added(now) and now.content == content
+}
+
+// True if only a path that's gone is removed, only a new one is added, and a rename goes from the
+// first kind to the second with the same content.
+spec fn is_possible(fate: Fate, before: [Account], after: [Account]) -> Bool {
+  match fate {
+    :removed(was) => before.has(was) and not has_path(after, was.path)
+    :added(now) => after.has(now) and not has_path(before, now.path)
+    :kept(was, now) => before.has(was)
+      and after.has(now)
+      and (was.path == now.path
+        or (was.content == now.content
+          and not has_path(after, was.path)
+          and not has_path(before, now.path)))
+  }
+}
+
 pub fn match_up(before: [Account], after: [Account]) -> List<Fate> {
   proved require has_unique_paths(before) and has_unique_paths(after)
 
@@ -149,10 +160,11 @@ pub fn match_up(before: [Account], after: [Account]) -> List<Fate> {
   }
 
   // A resource whose path was in the old release is never new.
-  claim every fate in result {
-    if fate is :added(now) {
-      every was in before { was.path != now.path }
-    }
+  claim every fate in result { is_possible(fate, before, after) }
+
+  // Nor is one that a rename can explain.
+  claim every content: Content {
+    result.count(fate => is_addition_of(content, fate)) == max(surplus(content, before, after), 0)
   }
 
   // No team's bytes are lost or counted twice.
@@ -162,7 +174,8 @@ pub fn match_up(before: [Account], after: [Account]) -> List<Fate> {
   }
 
   var partners = partners_by_path(before, after)
-  for likeness in Likeness.all {
+  for step, likeness in Likeness.all {
+    invariant if step == Likeness.all.size { has_every_rename(partners, before, after) }
     invariant is_pairing(partners, before, after)
 
     add_renames(edit partners, before, after, likeness)
@@ -175,8 +188,16 @@ pub fn match_up(before: [Account], after: [Account]) -> List<Fate> {
       match fate {
         :removed(was) => before.get(position) == was and not is_paired(position, partners[..index])
         :kept(was, _) => before.get(position) == was and is_paired(position, partners[..index])
-        :added(added) => position >= before.size and every was in before { was.path != added.path }
+        :added(added) => position >= before.size
+          and any at in 0..index { partners[at] is none and after[at] == added }
       }
+    }
+
+    invariant every fate in fates { fate is :removed(_) or is_possible(fate, before, after) }
+    invariant every content: Content {
+      fates.sum(fate => surplus_from(fate, content, before, after))
+        == after[..index].sum(each => unmatched(each, content, before))
+          - before.sum(was => unmatched(was, content, after))
     }
 
     invariant every team: Text {
@@ -191,6 +212,19 @@ pub fn match_up(before: [Account], after: [Account]) -> List<Fate> {
     } else {
       fates.push(:added(now))
     }
+  }
+
+  prove every fate in fates { is_possible(fate, before, after) }
+  prove every a in fates {
+    every b in fates {
+      if a is :added(now) and b is :removed(was) { now.content != was.content }
+    }
+  }
+
+  prove every content: Content {
+    fates.count(fate => is_addition_of(content, fate)) == max(surplus(content, before, after), 0)
+  } by {
+    surplus_is_added(fates, content, before, after)
   }
 
   fates

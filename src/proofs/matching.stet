@@ -1,0 +1,82 @@
+// The terms and the lemma that the proof of rule 3 goes through.
+part of matching
+
+// True if equal paths are paired, any other pair has the same content, and nothing is paired twice.
+spec fn is_pairing(partners: [Size?], before: [Account], after: [Account]) -> Bool {
+  partners.size == after.size
+    and (every index, now in after {
+      every position, was in before {
+        if was.path == now.path { partners[index] == position }
+      }
+    })
+    and (every index, partner in partners {
+      if partner is some(position) {
+        position < before.size
+          and (before[position].path == after[index].path
+            or before[position].content == after[index].content)
+      }
+    })
+    and every index, partner in partners {
+      every earlier in 0..index { partner is none or partners[earlier] != partner }
+    }
+}
+
+spec fn is_paired(position: Int, partners: [Size?]) -> Bool {
+  any partner in partners { partner is some(each) and each == position }
+}
+
+// True if nothing that's left over in the new release has the content of something left in the old.
+spec fn has_every_rename(partners: [Size?], before: [Account], after: [Account]) -> Bool {
+  every index, now in after {
+    every position, was in before {
+      if was.content == now.content {
+        partners.get(index) is some(some(_)) or is_paired(position, partners)
+      }
+    }
+  }
+}
+
+// True if each candidate has no partner yet, and is listed once, under its own clue.
+spec fn are_waiting(
+  candidates: Map<Clue, List<Size>>,
+  partners: [Size?],
+  before: [Account],
+  likeness: Likeness,
+) -> Bool {
+  every clue, waiting in candidates {
+    every at, position in waiting {
+      position < before.size
+        and not is_paired(position, partners)
+        and likeness.clue(before[position]) == clue
+        and every earlier in 0..at { waiting[earlier] > position }
+    }
+  }
+}
+
+spec fn is_removal_of(content: Content, fate: Fate) -> Bool {
+  fate is :removed(was) and was.content == content
+}
+
+// What a fate adds to the surplus.
+spec fn surplus_from(fate: Fate, content: Content, before: [Account], after: [Account]) -> Int {
+  match fate {
+    :removed(was) => -unmatched(was, content, after)
+    :added(now) => unmatched(now, content, before)
+    :kept(was, now) => unmatched(now, content, before) - unmatched(was, content, after)
+  }
+}
+
+// If some content was never both added and removed, its surplus is all in the additions.
+proof fn surplus_is_added(fates: [Fate], content: Content, before: [Account], after: [Account]) {
+  require every fate in fates { is_possible(fate, before, after) }
+  require (every fate in fates { not is_addition_of(content, fate) })
+    or (every fate in fates { not is_removal_of(content, fate) })
+
+  claim fates.count(fate => is_addition_of(content, fate))
+    == max(fates.sum(fate => surplus_from(fate, content, before, after)), 0)
+
+  prove every fate in fates {
+    surplus_from(fate, content, before, after)
+      == Int(is_addition_of(content, fate)) - Int(is_removal_of(content, fate))
+  }
+}
