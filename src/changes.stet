@@ -18,6 +18,14 @@ pub spec fn bytes_for(team: Str, change: Change) -> Int {
   if change.team == team { change.bytes } else { 0 }
 }
 
+// True if the change charges the account's team for it, as a new resource.
+pub spec fn adds(account: Account, change: Change) -> Bool {
+  change.cause == :added
+    and change.path == account.path
+    and change.team == account.owner.team
+    and change.bytes == account.share
+}
+
 fn change_to(account: Account, cause: Cause, bytes: Int, detail: Str) -> Change {
   Change { team: account.owner.team, cause, bytes, path: account.path, detail }
 }
@@ -70,8 +78,10 @@ pub fn explain(fate: Fate) -> List<Change> {
     result.sum(change => bytes_for(team, change)) == growth_for(team, fate)
   }
 
-  claim every change in result {
-    if change.cause == :added { fate is :added(now) and change.path == now.path }
+  claim if fate is :added(now) {
+    result.size == 1 and adds(now, result[0])
+  } else {
+    every change in result { change.cause != :added }
   }
 
   match fate {

@@ -1,7 +1,7 @@
 // Adds up two releases team by team, and files each change under its team.
-import ./changes { Change, bytes_for }
+import ./changes { Change, adds, bytes_for }
 import ./ledger { Account, Ledger, overhead_in }
-import ./matching { Fate, growth_for, share_for }
+import ./matching { Fate, growth_for, has_path, share_for, surplus }
 import ./owners { Budget }
 
 pub data Team { before: Int = 0, after: Int = 0, budget: Budget = 0, changes: List<Change> = [] }
@@ -101,7 +101,22 @@ fn add_up_shares(before: [Account], after: [Account], budgets: Map<Text, Budget>
   teams
 }
 
+spec fn are_under_their_teams(teams: Teams) -> Bool {
+  every name, team in teams {
+    every change in team.changes { change.team == name }
+  }
+}
+
+spec fn is_filed(change: Change, teams: Teams) -> Bool {
+  teams.get(change.team) is some(team) and team.changes.has(change)
+}
+
 fn file_changes(edit teams: Teams, explanation: [Change]) {
+  claim every change: Change {
+    is_filed(change, teams) == (is_filed(change, old teams) or explanation.has(change))
+  }
+
+  claim if are_under_their_teams(old teams) { are_under_their_teams(teams) }
   claim every name: Text { figures(teams, name) == figures(old teams, name) }
   claim total_before(teams) == total_before(old teams)
   claim total_after(teams) == total_after(old teams)
@@ -111,6 +126,11 @@ fn file_changes(edit teams: Teams, explanation: [Change]) {
   }
 
   for index, change in explanation {
+    invariant if are_under_their_teams(old teams) { are_under_their_teams(teams) }
+    invariant every each: Change {
+      is_filed(each, teams) == (is_filed(each, old teams) or explanation[..index].has(each))
+    }
+
     invariant every name: Text { figures(teams, name) == figures(old teams, name) }
     invariant total_before(teams) == total_before(old teams)
     invariant total_after(teams) == total_after(old teams)
@@ -121,6 +141,22 @@ fn file_changes(edit teams: Teams, explanation: [Change]) {
 
     team_named(edit teams, change.team).changes.push(change)
   }
+}
+
+// Rule 3. The change adds a resource whose path is new, and whose content is at more new paths than
+// renames can explain.
+spec fn is_fair_addition(change: Change, before: [Account], after: [Account]) -> Bool {
+  any now in after {
+    adds(now, change) and not has_path(before, now.path) and surplus(now.content, before, after) > 0
+  }
+}
+
+spec fn is_unlike_all(now: Account, before: [Account]) -> Bool {
+  every was in before { was.path != now.path and was.content != now.content }
+}
+
+spec fn is_listed_as_added(now: Account, teams: Teams) -> Bool {
+  teams.get(now.owner.team) is some(team) and any change in team.changes { adds(now, change) }
 }
 
 pub fn compare(before: Ledger, after: Ledger, budgets: Map<Text, Budget>) -> Comparison {
@@ -140,6 +176,17 @@ pub fn compare(before: Ledger, after: Ledger, budgets: Map<Text, Budget>) -> Com
     team.changes.sum(change => change.bytes) == team.after - team.before
   }
 
+  // What was only renumbered or renamed is never listed as added, and what's really new always is.
+  claim every _, team in result.teams {
+    every change in team.changes {
+      if change.cause == :added { is_fair_addition(change, before.accounts, after.accounts) }
+    }
+  }
+
+  claim every now in after.accounts {
+    if is_unlike_all(now, before.accounts) { is_listed_as_added(now, result.teams) }
+  }
+
   var teams = add_up_shares(before.accounts, after.accounts, budgets), unchanged_count = 0
   fates = matching.match_up(before.accounts, after.accounts)
   for index, fate in fates {
@@ -151,6 +198,22 @@ pub fn compare(before: Ledger, after: Ledger, budgets: Map<Text, Budget>) -> Com
       unexplained(teams, name) == fates[index..].sum(each => growth_for(name, each))
     }
 
+    invariant are_under_their_teams(teams)
+    invariant every change: Change {
+      if is_filed(change, teams) and change.cause == :added {
+        is_fair_addition(change, before.accounts, after.accounts)
+      }
+    }
+
+    invariant every done in fates[..index] {
+      if done is :added(now) { is_listed_as_added(now, teams) }
+    }
+
+    prove if fate is :added(now) {
+      fates.count(each => matching.is_addition_of(now.content, each)) > 0
+    }
+
+    prove if fate is :added(now) { surplus(now.content, before.accounts, after.accounts) > 0 }
     explanation = changes.explain(fate)
     if explanation.is_empty() { unchanged_count += 1 }
     file_changes(edit teams, explanation)

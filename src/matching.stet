@@ -128,13 +128,20 @@ pub spec fn surplus(content: Content, before: [Account], after: [Account]) -> In
     - before.sum(was => unmatched(was, content, after))
 }
 
-spec fn is_addition_of(content: Content, fate: Fate) -> Bool {
+pub spec fn ends_as(account: Account, fate: Fate) -> Bool {
+  match fate {
+    :removed(_) => false
+    :added(now) | :kept(_, now) => now == account
+  }
+}
+
+pub spec fn is_addition_of(content: Content, fate: Fate) -> Bool {
   fate is :added(now) and now.content == content
 }
 
 // True if only a path that's gone is removed, only a new one is added, and a rename goes from the
 // first kind to the second with the same content.
-spec fn is_possible(fate: Fate, before: [Account], after: [Account]) -> Bool {
+pub spec fn is_possible(fate: Fate, before: [Account], after: [Account]) -> Bool {
   match fate {
     :removed(was) => before.has(was) and not has_path(after, was.path)
     :added(now) => after.has(now) and not has_path(before, now.path)
@@ -157,6 +164,11 @@ pub fn match_up(before: [Account], after: [Account]) -> List<Fate> {
       :removed(was) | :kept(was, _) => before.get(position) == was
       :added(_) => position >= before.size
     }
+  }
+
+  // And each new one has a fate.
+  claim every now in after {
+    any fate in result { ends_as(now, fate) }
   }
 
   // A resource whose path was in the old release is never new.
@@ -184,6 +196,10 @@ pub fn match_up(before: [Account], after: [Account]) -> List<Fate> {
   var fates = before.map(was => Fate.removed(was))
   for index, now in after {
     invariant fates.size >= before.size
+    invariant every done in after[..index] {
+      any fate in fates { ends_as(done, fate) }
+    }
+
     invariant every position, fate in fates {
       match fate {
         :removed(was) => before.get(position) == was and not is_paired(position, partners[..index])
