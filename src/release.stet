@@ -1,8 +1,8 @@
 // A release is a folder with a bundle, its name list and its ownership list.
-import ./bundle
+import ./bundle { Bundle }
 import ./ledger { Ledger }
 import ./names
-import ./naming
+import ./naming { Resource }
 import ./owners { Owners }
 import ./savings
 
@@ -23,8 +23,40 @@ pub data Release {
 // `file` is one of the three names above.
 pub data BadFile { file: Text, message: Text }
 
+// Rules 4 and 5, of a whole release that has this bundle and these resources.
+spec fn is_accounted_for(loaded: Release, packed: Bundle, resources: [Resource]) -> Bool {
+  ledger.are_accounts_of(loaded.ledger.accounts, resources)
+    and loaded.ledger.parts.size == packed.parts.size
+    and (every position, part in loaded.ledger.parts {
+      part.size == packed.parts[position].size and ledger.is_fair(part, position, resources)
+    })
+    and every feature: Text {
+      (loaded.savings.get(feature) else 0)
+        == savings.exclusive_bytes(feature, packed.parts, resources)
+    }
+}
+
 pub fn Release.new(files: Files) -> Release {
   claim if succeeds { result.ledger.size == files.bundle.size }
+
+  // Rule 6. Nothing is made of a file that its reader refuses, or of another build's names.
+  claim if succeeds {
+    bundle.parse(files.bundle) returns packed
+      and names.parse(files.names) returns name_list
+      and owners.parse(files.owners) returns owner_list
+      and naming.name_resources(packed, name_list, owner_list) returns _
+      and name_list.build == packed.build
+  }
+
+  // Any other files make a release, whose figures are those of what was read.
+  claim if bundle.parse(files.bundle) returns packed
+      and names.parse(files.names) returns name_list
+      and owners.parse(files.owners) returns owner_list
+      and naming.name_resources(packed, name_list, owner_list) returns named {
+    succeeds
+      and is_accounted_for(result, packed, named.resources)
+      and result.owners.budgets == owner_list.budgets
+  }
 
   packed = bundle.parse(files.bundle) catch e {
     fail BadFile { file: bundle_file, message: "byte {e.offset}: {e.problem.message}" }

@@ -66,7 +66,7 @@ fn usage_of_parts(part_count: Size, resources: [Resource]) -> List<Usage> {
 }
 
 // The bytes among these parts that only this feature needs.
-spec fn exclusive_bytes(feature: Str, parts: [Part], resources: [Resource]) -> Int {
+pub spec fn exclusive_bytes(feature: Str, parts: [Part], resources: [Resource]) -> Int {
   last = parts.last() else return 0
   position = parts.size - 1
   exclusive_bytes(feature, parts[..position], resources)
