@@ -3,6 +3,7 @@ import unicode
 import ./bundle { Kind }
 import ./changes { Cause, Change }
 import ./comparison { Comparison, Team }
+import ./ledger { Account }
 import ./owners { Owner }
 import ./release { Release }
 
@@ -91,20 +92,49 @@ fn overhead_rows(before: Release, after: Release) -> List<Row> {
   rows
 }
 
-fn savings_table(current: Release) -> Text {
+spec fn share_of(owner: Owner, accounts: [Account]) -> Int {
+  accounts.sum(account => if account.owner == owner { account.share } else { 0 })
+}
+
+data Feature { owner: Owner, share: Int, saved: Int }
+
+// Returns each feature that has a resource, with the one that would save most first.
+fn features_of(current: Release) -> List<Feature> {
+  claim every feature in result {
+    feature.share == share_of(feature.owner, current.ledger.accounts)
+      and feature.saved == (current.savings.get(feature.owner.feature) else 0)
+  }
+
+  claim every account in current.ledger.accounts {
+    any feature in result { feature.owner == account.owner }
+  }
+
+  accounts = current.ledger.accounts
   var shares = Map<Owner, Int>()
-  for account in current.ledger.accounts { shares.get_or_insert(account.owner, 0) += account.share }
+  for index, account in accounts {
+    invariant every owner: Owner {
+      (shares.get(owner) else 0) == share_of(owner, accounts[..index])
+    }
+
+    invariant every done in accounts[..index] { shares.has(done.owner) }
+
+    shares.get_or_insert(account.owner, 0) += account.share
+  }
 
   // A feature has no savings if others use all that it has.
   var features = shares.map((owner, share) => {
-    (copy owner, share, current.savings.get(owner.feature) else 0)
+    Feature { owner, share, saved: current.savings.get(owner.feature) else 0 }
   })
 
-  features.sort_by(((owner, _, saved)) => (-saved, owner.feature[..]))
+  features.sort_by(feature => (-feature.saved, feature.owner.feature[..]))
+  features
+}
 
+fn savings_table(current: Release) -> Text {
   var rows: List<Row> = [["Feature", "Team", "Share", "Removing it saves"]]
-  for (owner, share, saved) in features {
-    rows.push([owner.feature, owner.team, share.with_commas(), saved.with_commas()])
+  for feature in features_of(current) {
+    owner = feature.owner
+    rows.push([owner.feature, owner.team, feature.share.with_commas(), feature.saved.with_commas()])
   }
 
   unicode.format_table(rows, [:left, :left, :right, :right])
