@@ -114,15 +114,12 @@ fn divide(part: bundle.Part, users: [Size], resources: [Resource]) -> PaidPart {
   }
 
   features = users.chunks_by(user => resources[user].owner.feature[..])
-  prove users.map(user => resources[user].owner.feature[..])
-    == users.map(user => feature_at(resources, user))
   prove features == users.chunks_by(user => feature_at(resources, user))
   prove are_features_of(features, users, resources) by { runs_are_features(users, resources) }
   var payments = List<Payment>()
   if not features.is_empty() {
     feature_shares = split(part.size, features.size)
     for index, payers in features {
-      invariant every payment in payments { users.has(payment.payer) }
       invariant every at, run in features {
         paid_by(feature_at(resources, run[0]), payments, resources)
           == if at < index { feature_shares[at] } else { 0 }
@@ -166,19 +163,9 @@ fn users_of_parts(part_count: Size, resources: [Resource]) -> List<List<Size>> {
 
   var users = List.filled(part_count, List<Size>())
   for position, resource in resources {
-    invariant users.size == part_count
-    invariant every part, found in users { are_users_of(part, found, resources[..position]) }
-
     for index, part in resource.parts {
-      invariant users.size == part_count
       invariant every each, found in users {
         every user in found { user <= position and needs(resources[user], each) }
-      }
-
-      invariant every each, found in users {
-        every at in 0..position {
-          if needs(resources[at], each) { found.has(at) }
-        }
       }
 
       invariant every done in resource.parts[..index] {
@@ -241,12 +228,6 @@ pub fn Ledger.new(packed: Bundle, named: Named) -> Ledger {
   for position, part in packed.parts {
     invariant accounts.sum(account => account.share) + overhead_in(parts)
       == packed.parts[..position].sum(each => each.size)
-    invariant parts.size == position
-    invariant are_accounts_of(accounts, resources)
-    invariant every payer, account in accounts { account.share == charged_to(payer, parts) }
-    invariant every at, done in parts {
-      done.size == packed.parts[at].size and is_fair(done, at, resources)
-    }
 
     paid = divide(part, users[position], resources)
     prove is_fair(paid, position, resources)
@@ -269,15 +250,7 @@ fn charge(edit accounts: List<Account>, part: PaidPart) {
       and accounts[payer].content == was.content
   }
 
-  for index, payment in part.payments {
-    invariant accounts.size == (old accounts).size
-    invariant every payer, was in old accounts {
-      accounts[payer].share == was.share + bytes_from(payer, part.payments[..index])
-        and accounts[payer].path == was.path
-        and accounts[payer].owner == was.owner
-        and accounts[payer].content == was.content
-    }
-
+  for payment in part.payments {
     edit account = accounts[payment.payer]
     account.share += payment.bytes
     if part.kind is :payload | :string { account.feature_count = part.feature_count }

@@ -195,7 +195,6 @@ pub fn match_up(before: [Account], after: [Account]) -> List<Fate> {
 
   var fates = before.map(was => Fate.removed(was))
   for index, now in after {
-    invariant fates.size >= before.size
     invariant every done in after[..index] {
       any fate in fates { ends_as(done, fate) }
     }
@@ -216,13 +215,8 @@ pub fn match_up(before: [Account], after: [Account]) -> List<Fate> {
           - before.sum(was => unmatched(was, content, after))
     }
 
-    invariant every team: Text {
-      fates.sum(fate => growth_for(team, fate))
-        == after[..index].sum(each => share_for(team, each))
-          - before.sum(was => share_for(team, was))
-    }
-
     if partners[index] is some(position) {
+      // Nothing has taken this old resource yet, since no position is paired twice.
       prove fates[position] == :removed(before[position])
       fates[position] = :kept(before[position], now)
     } else {

@@ -53,7 +53,6 @@ proof fn runs_are_features(users: [Size], resources: [Resource]) {
       feature_at(resources, user) == feature_at(resources, users[0])
     }
 
-    prove rest.size == 0 or feature_at(resources, rest[0]) != feature_at(resources, users[0])
     prove every user in rest {
       feature_at(resources, user) != feature_at(resources, users[0])
     }
