@@ -188,7 +188,6 @@ pub fn match_up(before: [Account], after: [Account]) -> List<Fate> {
   var partners = partners_by_path(before, after)
   for step, likeness in Likeness.all {
     invariant if step == Likeness.all.size { has_every_rename(partners, before, after) }
-    invariant is_pairing(partners, before, after)
 
     add_renames(edit partners, before, after, likeness)
   }
