@@ -35,6 +35,9 @@ SPEC.md is a short brief, so these were decided without the owner.
   can move a byte between two of them, which shows as `sharing`.
 - Where several removed resources have a new one's content, it's matched to one of the same feature
   if possible, then to one with the same last name, and then to the first by feature and path.
+- Where several new resources have a removed one's content, the same order picks the one that was
+  renamed, and the others are added.
+- A feature with no resources in the new release isn't in the table of savings.
 - A resource that moves between two features of one team isn't listed for that alone.
 - A team may grow by exactly its budget. One that the new list doesn't declare has a budget of 0.
   Overhead has no budget.

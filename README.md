@@ -55,21 +55,37 @@ What removing a feature *saves* is the bytes that it alone uses. Padding and emp
 counted, so the real saving may be larger.
 
 ## What's proved, and what's only tested
-These are proved of the computed figures, for every run that gets as far as a result:
+These are proved of the computed figures, for every run that gets as far as a result. They start from
+the resources as they were read. Finding which bytes a resource uses, its path, its owner and the
+budgets is only tested, and contents are compared by their size and SHA-256.
 
 - In each release, the teams' shares plus overhead are exactly the file's size. So their changes add
   up to its exact growth.
+- The features that use some bytes pay for all of them, in shares that differ by at most one byte,
+  and nobody else pays. Bytes are overhead only if no resource uses them. Who gets the odd bytes, and
+  how a feature's share is divided among its own resources, are only tested.
+- A team's Old and New are what its own resources pay, and its budget is the listed one, or 0. A
+  feature's Share is what its own resources pay.
+- The budget check passes exactly when no team grew by more than its budget. That the command gives
+  it the new release's budgets, and exits accordingly, is only tested.
 - The changes listed for a team add up to exactly that team's growth.
-- Matching never treats a resource as added if the old release had its path. Working out paths from
-  ids, and matching renames, are only tested.
-- A feature's savings are exactly the bytes that it uses and no other feature does. Finding which
-  bytes a resource uses, and which feature owns it, is only tested.
-- Splitting bytes into shares loses none, and the shares differ by at most one byte. That they go to
-  the right features and teams is only tested, against a slow model on generated releases.
-- The budget check passes exactly when no team grew by more than its budget. Reading the budgets is
-  only tested.
+- A resource is never listed as added if the old release had its path. Nor is it if renames can
+  explain it: its content has to be at more new paths than it was at paths that are gone. A rename
+  whose old path is used again isn't covered, as shown above.
+- A resource whose path and content are both new is always listed as added, under its own team.
+- No two resources of a release have the same path, and no old resource is matched twice. Which of
+  several resources with the same content are paired is only tested.
+- A feature's savings are exactly the bytes that it uses and no other feature does.
+- A name list from another build is refused.
 - Only `sample` writes files.
 
-That no old resource is matched twice is checked on every run. These are only tested: the printed
-report and map, the cause that each change is given, that damaged input is refused, that really
-removing a feature frees what was promised, and that a sample appears whole or not at all.
+The proofs stop before the text. The whole report and the whole map are tested against a slow model
+(src/model.tests), on generated releases that have any alignment, repeated and unused contents, and
+changing owners. That also tests the causes other than "added", and the parts of the overhead.
+
+These are only tested too: that a bundle is refused exactly if it breaks the format, that really
+removing a feature frees what was promised, and that a sample appears whole or not at all. A bundle
+has no checksum, so damage that keeps to the format, such as a changed byte in a payload, isn't noticed.
+
+Positions in lists, and sums that might overflow, are checked as the program runs. No proof rules out
+a crash.
