@@ -1,5 +1,6 @@
-import ./fixtures { draft_of, ledger_of, payload }
+import ./fixtures { draft_of, files_of, ledger_of, payload }
 import ./packer { Body }
+import ./release { Release }
 
 fn compare_resources(before: [(Str, Body)], after: [(Str, Body)]) -> Comparison {
   budgets = owners.parse(fixtures.owner_list).budgets
@@ -32,4 +33,28 @@ test "renumbering changes nothing" {
   compared = compare_resources(resources, resources)
   expect compared.unchanged_count == 3
   expect compared.teams.all((_, team) => team.growth() == 0 and team.changes.is_empty())
+}
+
+fn Team.causes(self) -> List<Text> { @changes.map(change => "{change.cause.label} {change.path}") }
+
+test "a renamed feature keeps its font when another team starts to use it" {
+  font = payload(1000)
+  before = ledger_of(draft_of([("tabs/font", font)]))
+  after = Release.new(
+    files_of(
+      draft_of([("strip/font", font), ("captions/font", :alias("strip/font"))]),
+      "team desktop 0\nteam media 0\nfeature strip desktop strip\nfeature captions media captions",
+    )
+  )
+
+  compared = compare(before, after.ledger, after.owners.budgets)
+  expect compared.teams["desktop"].causes() == ["renamed strip/font", "sharing strip/font"]
+  expect compared.teams["media"].causes() == ["added captions/font"]
+}
+
+test "a font that moves within a team isn't taken over from someone who dropped theirs" {
+  font = payload(1000)
+  compared = compare_resources([("stray/font", font), ("tabs/font", font)], [("menu/font", font)])
+  expect compared.teams["desktop"].causes() == ["renamed menu/font", "sharing menu/font"]
+  expect compared.teams["(unowned)"].causes() == ["removed stray/font"]
 }
