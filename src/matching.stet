@@ -154,6 +154,17 @@ pub spec fn is_possible(fate: Fate, before: [Account], after: [Account]) -> Bool
   }
 }
 
+// How far a resource would have to move to become the other: 0 if it keeps its path or its feature,
+// 1 if it stays in its team, and otherwise 2.
+spec fn distance(was: Account, now: Account) -> Int {
+  if was.path == now.path or was.owner.feature == now.owner.feature { return 0 }
+  if was.owner.team == now.owner.team { 1 } else { 2 }
+}
+
+spec fn is_kept_within(limit: Int, fate: Fate) -> Bool {
+  fate is :kept(was, now) and distance(was, now) <= limit
+}
+
 pub fn match_up(before: [Account], after: [Account]) -> List<Fate> {
   proved require has_unique_paths(before) and has_unique_paths(after)
 
@@ -177,6 +188,18 @@ pub fn match_up(before: [Account], after: [Account]) -> List<Fate> {
   // Nor is one that a rename can explain.
   claim every content: Content {
     result.count(fate => is_addition_of(content, fate)) == max(surplus(content, before, after), 0)
+  }
+
+  // A feature or a team never both loses and gains the same content, whether by a removal, an
+  // addition or a rename that crosses to another owner.
+  claim every a in result {
+    every b in result {
+      if a is :removed(was) | :kept(was, _)
+          and b is :added(now) | :kept(_, now)
+          and was.content == now.content {
+        is_kept_within(distance(was, now), a) or is_kept_within(distance(was, now), b)
+      }
+    }
   }
 
   // No team's bytes are lost or counted twice.
