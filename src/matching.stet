@@ -25,22 +25,23 @@ fn partners_by_path(before: [Account], after: [Account]) -> Partners {
   after.map(account => positions.get(account.path))
 }
 
-// A renamed resource has the same content as before. Several may have that content, so the
-// likeliest pairs are made first.
-table Likeness           | needs_feature: Bool | needs_name: Bool {
-  moved_within_feature   | true                | true
-  renamed_within_feature | true                | false
-  moved                  | false               | true
-  renamed                | false               | false
-}
+// Where to look for a renamed resource, with the nearest first.
+type Scope = feature | team | anywhere
 
-data Clue { content: Content, feature: Text, name: Text }
+// What a renamed resource has to have in common with its old self, besides its content.
+data Likeness { scope: Scope, needs_name: Bool }
+
+data Clue { content: Content, owner: Text, name: Text }
 
 fn Likeness.clue(self, account: Account) -> Clue {
   (whole, last_name) = account.path.cut_last('/')
   Clue {
     content: account.content,
-    feature: if @needs_feature { account.owner.feature } else { "" },
+    owner: match @scope {
+      :feature => account.owner.feature
+      :team => account.owner.team
+      :anywhere => ""
+    },
     name: if @needs_name { last_name else whole } else { "" },
   }
 }
@@ -50,7 +51,8 @@ fn add_renames(edit partners: Partners, before: [Account], after: [Account], lik
   proved require is_pairing(partners, before, after)
 
   claim is_pairing(partners, before, after)
-  claim if likeness == :renamed { has_every_rename(partners, before, after) }
+  claim adds_pairs_within(Int(likeness.scope), old partners, partners, before, after)
+  claim has_every_rename(likeness, partners, before, after)
 
   var is_taken = List.filled(before.size, false)
   for index, partner in partners {
@@ -79,6 +81,7 @@ fn add_renames(edit partners: Partners, before: [Account], after: [Account], lik
 
   for index, account in after {
     invariant is_pairing(partners, before, after)
+    invariant adds_pairs_within(Int(likeness.scope), old partners, partners, before, after)
     invariant are_waiting(candidates, partners, before, likeness)
     invariant every at, was in before {
       is_paired(at, partners) or (candidates.get(likeness.clue(was)) is some(left) and left.has(at))
@@ -94,6 +97,26 @@ fn add_renames(edit partners: Partners, before: [Account], after: [Account], lik
     edit waiting = candidates.get(likeness.clue(account)) else continue
     partners[index] = waiting.pop()
   }
+}
+
+// Several resources may have the same content, so the likeliest pairs are made first.
+fn find_partners(before: [Account], after: [Account]) -> Partners {
+  proved require has_unique_paths(before) and has_unique_paths(after)
+
+  claim is_pairing(result, before, after)
+  claim has_nearest_pairs(2, result, before, after)
+
+  var partners = partners_by_path(before, after)
+  for step, scope in Scope.all {
+    invariant is_pairing(partners, before, after)
+    invariant are_pairs_within(step, partners, before, after)
+    invariant has_nearest_pairs(step - 1, partners, before, after)
+
+    add_renames(edit partners, before, after, Likeness { scope, needs_name: true })
+    add_renames(edit partners, before, after, Likeness { scope, needs_name: false })
+  }
+
+  partners
 }
 
 pub spec fn share_for(team: Str, account: Account) -> Int {
@@ -208,13 +231,7 @@ pub fn match_up(before: [Account], after: [Account]) -> List<Fate> {
       == after.sum(now => share_for(team, now)) - before.sum(was => share_for(team, was))
   }
 
-  var partners = partners_by_path(before, after)
-  for step, likeness in Likeness.all {
-    invariant if step == Likeness.all.size { has_every_rename(partners, before, after) }
-
-    add_renames(edit partners, before, after, likeness)
-  }
-
+  partners = find_partners(before, after)
   var fates = before.map(was => Fate.removed(was))
   for index, now in after {
     invariant every done in after[..index] {
@@ -224,7 +241,8 @@ pub fn match_up(before: [Account], after: [Account]) -> List<Fate> {
     invariant every position, fate in fates {
       match fate {
         :removed(was) => before.get(position) == was and not is_paired(position, partners[..index])
-        :kept(was, _) => before.get(position) == was and is_paired(position, partners[..index])
+        :kept(was, kept) => before.get(position) == was
+          and any at in 0..index { partners[at] == position and after[at] == kept }
         :added(added) => position >= before.size
           and any at in 0..index { partners[at] is none and after[at] == added }
       }

@@ -41,7 +41,9 @@ expect fates("b=1", "a=1 b=1") == "b>b +a"
 expect fates("a=1", "b=1 c=1") == "a>b +c"
 expect fates("a=1 b=1", "c=1") == "a>c -b"
 
-// Among equal contents, the same feature counts for most, and then the same last name.
+// Among equal contents, the same feature counts for most, then the same team, and then the same
+// last name.
 expect fates("menu/ok=1 tabs/yes=1", "tabs/ok=1") == "-menu/ok tabs/yes>tabs/ok"
+expect fates("menu/yes=1 video/ok=1", "tabs/ok=1") == "menu/yes>tabs/ok -video/ok"
 expect fates("tabs/a=1 tabs/b=1", "tabs/x/b=1 tabs/y/a=1") == "tabs/a>tabs/y/a tabs/b>tabs/x/b"
 expect fates("tabs/a=1 tabs/b=1", "video/b=1") == "-tabs/a tabs/b>video/b"

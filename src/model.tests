@@ -197,6 +197,12 @@ fn feature_table(plan: Plan) -> List<Text> {
   lines
 }
 
+// Of two possible renames, the one with the lower rank is likelier.
+fn rank(was: Holding, now: Holding) -> (Int, Bool) {
+  owners_apart = if was.feature == now.feature { 0 } else if was.team == now.team { 1 } else { 2 }
+  (owners_apart, last_name(was.path) != last_name(now.path))
+}
+
 // Returns the old resource that each new path continues, if there is one.
 fn predecessors(olds: [Holding], news: [Holding]) -> Map<Text, Holding> {
   var found = Map<Text, Holding>()
@@ -204,17 +210,12 @@ fn predecessors(olds: [Holding], news: [Holding]) -> Map<Text, Holding> {
     if olds.first_where(was => was.path == now.path) is some(was) { found[now.path] = was }
   }
 
-  for (same_feature, same_name) in [(true, true), (true, false), (false, true), (false, false)] {
-    for now in news {
-      candidate = olds.first_where(was => {
-        not found.values().has(was)
-          and was.content == now.content
-          and (was.feature == now.feature or not same_feature)
-          and (last_name(was.path) == last_name(now.path) or not same_name)
-      })
+  renames = news.flat_map(now => {
+    olds.filter(was => was.content == now.content).map(was => (copy was, copy now))
+  })
 
-      if not found.has(now.path) and candidate is some(was) { found[now.path] = was }
-    }
+  for (was, now) in renames.sorted_by(pair => rank(pair.0, pair.1)) {
+    if not found.has(now.path) and not found.values().has(was) { found[now.path] = was }
   }
 
   found

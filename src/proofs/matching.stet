@@ -25,12 +25,76 @@ spec fn is_paired(position: Int, partners: [Size?]) -> Bool {
   any partner in partners { partner is some(each) and each == position }
 }
 
-// True if nothing that's left over in the new release has the content of something left in the old.
-spec fn has_every_rename(partners: [Size?], before: [Account], after: [Account]) -> Bool {
+// True if nothing that's left over in the new release has the clue of something left in the old.
+spec fn has_every_rename(
+  likeness: Likeness,
+  partners: [Size?],
+  before: [Account],
+  after: [Account],
+) -> Bool {
   every index, now in after {
     every position, was in before {
-      if was.content == now.content {
+      if likeness.clue(was) == likeness.clue(now) {
         partners.get(index) is some(some(_)) or is_paired(position, partners)
+      }
+    }
+  }
+}
+
+// True if the new resource at this index has a partner within this distance.
+spec fn is_pair_within(
+  limit: Int,
+  index: Int,
+  partners: [Size?],
+  before: [Account],
+  after: [Account],
+) -> Bool {
+  partners.get(index) is some(some(position))
+    and before.get(position) is some(was)
+    and after.get(index) is some(now)
+    and distance(was, now) <= limit
+}
+
+spec fn are_pairs_within(
+  limit: Int,
+  partners: [Size?],
+  before: [Account],
+  after: [Account],
+) -> Bool {
+  every index, partner in partners {
+    partner is none or is_pair_within(limit, index, partners, before, after)
+  }
+}
+
+// True if every earlier pair is still there, and the new ones are within this distance.
+spec fn adds_pairs_within(
+  limit: Int,
+  earlier: [Size?],
+  partners: [Size?],
+  before: [Account],
+  after: [Account],
+) -> Bool {
+  partners.size == earlier.size and every index, partner in partners {
+    partner == earlier[index]
+      or (earlier[index] is none and is_pair_within(limit, index, partners, before, after))
+  }
+}
+
+// Of any old and new resource that have the same content and are within this distance, at least one
+// has a partner that's as near.
+spec fn has_nearest_pairs(
+  limit: Int,
+  partners: [Size?],
+  before: [Account],
+  after: [Account],
+) -> Bool {
+  every index, now in after {
+    every position, was in before {
+      if was.content == now.content and distance(was, now) <= limit {
+        any at, partner in partners {
+          (at == index or partner == position)
+            and is_pair_within(distance(was, now), at, partners, before, after)
+        }
       }
     }
   }
