@@ -47,3 +47,13 @@ expect fates("menu/ok=1 tabs/yes=1", "tabs/ok=1") == "-menu/ok tabs/yes>tabs/ok"
 expect fates("menu/yes=1 video/ok=1", "tabs/ok=1") == "menu/yes>tabs/ok -video/ok"
 expect fates("tabs/a=1 tabs/b=1", "tabs/x/b=1 tabs/y/a=1") == "tabs/a>tabs/y/a tabs/b>tabs/x/b"
 expect fates("tabs/a=1 tabs/b=1", "video/b=1") == "-tabs/a tabs/b>video/b"
+
+test "a string that's renamed in each language isn't new because a language is added" {
+  expect fates("de/ok=1 en/ok=1", "ar/okay=1 de/okay=1 en/okay=1")
+    == "de/ok>de/okay en/ok>en/okay +ar/okay"
+}
+
+test "nor is one whose table is renamed" {
+  expect fates("lang/de/ok=1 lang/en/ok=1", "text/ar/ok=1 text/de/ok=1 text/en/ok=1")
+    == "lang/de/ok>text/de/ok lang/en/ok>text/en/ok +text/ar/ok"
+}
