@@ -1,3 +1,4 @@
+import random
 import ./fixtures { draft_of, ledger_of }
 import ./packer { Body }
 
@@ -56,4 +57,31 @@ test "a string that's renamed in each language isn't new because a language is a
 test "nor is one whose table is renamed" {
   expect fates("lang/de/ok=1 lang/en/ok=1", "text/ar/ok=1 text/de/ok=1 text/en/ok=1")
     == "lang/de/ok>text/de/ok lang/en/ok>text/en/ok +text/ar/ok"
+}
+
+fn with_name(path: Str, level: Size, name: Str) -> Text {
+  var names = path.split('/').list()
+  names[level] = name
+  names.join("/")
+}
+
+// Every resource has the same content and owner, so only the paths show what happened.
+test "when one name changes, the renames are told apart from new copies" (seed: u64) {
+  var rng = random.new(seed)
+  depth = 2 + rng.below(5)
+  renamed_level = rng.below(depth)
+  copied_level = (renamed_level + 1 + rng.below(depth - 1)) % depth
+
+  var before = "", after = "", expected = Set<Text>()
+  for _ in 0..rng.below(12) {
+    names = List.filled_by(depth, _ => ["m", "n"][rng.below(2)])
+    was = names.join("/")
+    now = if names[renamed_level] == "m" { with_name(was, renamed_level, "renamed") } else { was }
+    copied = with_name(now, copied_level, ["a", "z"][rng.below(2)])
+    before.add("{was}=1 ")
+    after.add("{now}=1 {copied}=1 ")
+    expected.extend(["{was}>{now}", "+{copied}"])
+  }
+
+  expect fates(before, after).words().map(fate => copy fate).sorted() == expected.keys().sorted()
 }
