@@ -34,8 +34,9 @@ SPEC.md is a short brief, so these were decided without the owner.
 - A feature's share is divided in the same way among its own resources, in order of path. So a rename
   can move a byte between two of them, which shows as `sharing`.
 - Where several removed resources have a new one's content, it's matched to one of the same feature
-  if possible, or else of the same team. Among those, it's matched to one with the same last name, and
-  then to the first by feature and path.
+  if possible, or else of the same team. Among those, the same last name counts for most, then a path
+  that differs in just one name (the nearer its end the better), and then being first by feature and
+  path.
 - Where several new resources have a removed one's content, the same order picks the one that was
   renamed, and the others are added.
 - A feature with no resources in the new release isn't in the table of savings.

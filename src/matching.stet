@@ -28,13 +28,36 @@ fn partners_by_path(before: [Account], after: [Account]) -> Partners {
 // Where to look for a renamed resource, with the nearest first.
 type Scope = feature | team | anywhere
 
+// What a rename left of a path. Level 0 is the resource's own name, 1 is its table's, and so on.
+type Remnant = all_names_but(level: Size) | last_name | nothing
+
+// Returns what to look for in paths of up to `depth` names, with the most telling first.
+fn remnants(depth: Size) -> List<Remnant> {
+  var all = List<Remnant>()
+  for level in 1..depth { all.push(:all_names_but(level)) }
+  all + [:last_name, :all_names_but(0)]
+}
+
+// Returns none if the path has no name at that level.
+fn Remnant.in_path(self, path: Str) -> Text? {
+  match self {
+    :all_names_but(level) => {
+      position = try Size.of(path.count("/") - level)
+      var names = path.split('/').list()
+      names[position] = ""
+      names.join("/")
+    }
+    :last_name => path.cut_last('/').1 else path
+    :nothing => ""
+  }
+}
+
 // What a renamed resource has to have in common with its old self, besides its content.
-data Likeness { scope: Scope, needs_name: Bool }
+data Likeness { scope: Scope, remnant: Remnant }
 
-data Clue { content: Content, owner: Text, name: Text }
+data Clue { content: Content, owner: Text, remnant: Text }
 
-fn Likeness.clue(self, account: Account) -> Clue {
-  (whole, last_name) = account.path.cut_last('/')
+fn Likeness.clue(self, account: Account) -> Clue? {
   Clue {
     content: account.content,
     owner: match @scope {
@@ -42,7 +65,7 @@ fn Likeness.clue(self, account: Account) -> Clue {
       :team => account.owner.team
       :anywhere => ""
     },
-    name: if @needs_name { last_name else whole } else { "" },
+    remnant: try @remnant.in_path(account.path),
   }
 }
 
@@ -65,8 +88,7 @@ fn add_renames(edit partners: Partners, before: [Account], after: [Account], lik
   var candidates = Map<Clue, List<Size>>()
   for position, account in reverse before {
     invariant every at in position..before.size {
-      is_paired(at, partners)
-        or (candidates.get(likeness.clue(before[at])) is some(waiting) and waiting.has(at))
+      is_paired(at, partners) or is_listed(at, likeness.clue(before[at]), candidates)
     }
 
     invariant are_waiting(candidates, partners, before, likeness)
@@ -74,8 +96,8 @@ fn add_renames(edit partners: Partners, before: [Account], after: [Account], lik
       every each in waiting { each >= position }
     }
 
-    if not is_taken[position] {
-      candidates.get_or_insert(likeness.clue(account), []).push(position)
+    if not is_taken[position] and likeness.clue(account) is some(clue) {
+      candidates.get_or_insert(clue, []).push(position)
     }
   }
 
@@ -84,17 +106,20 @@ fn add_renames(edit partners: Partners, before: [Account], after: [Account], lik
     invariant adds_pairs_within(Int(likeness.scope), old partners, partners, before, after)
     invariant are_waiting(candidates, partners, before, likeness)
     invariant every at, was in before {
-      is_paired(at, partners) or (candidates.get(likeness.clue(was)) is some(left) and left.has(at))
+      is_paired(at, partners) or is_listed(at, likeness.clue(was), candidates)
     }
 
     invariant every done in 0..index {
-      if partners[done] is none and candidates.get(likeness.clue(after[done])) is some(left) {
+      if partners[done] is none
+          and likeness.clue(after[done]) is some(sought)
+          and candidates.get(sought) is some(left) {
         left.size == 0
       }
     }
 
     if partners[index] is not none { continue }
-    edit waiting = candidates.get(likeness.clue(account)) else continue
+    clue = likeness.clue(account) else continue
+    edit waiting = candidates.get(clue) else continue
     partners[index] = waiting.pop()
   }
 }
@@ -106,14 +131,22 @@ fn find_partners(before: [Account], after: [Account]) -> Partners {
   claim is_pairing(result, before, after)
   claim has_nearest_pairs(2, result, before, after)
 
+  depth = after.map(now => now.path.count("/") + 1).max() else 0
   var partners = partners_by_path(before, after)
   for step, scope in Scope.all {
     invariant is_pairing(partners, before, after)
     invariant are_pairs_within(step, partners, before, after)
     invariant has_nearest_pairs(step - 1, partners, before, after)
 
-    add_renames(edit partners, before, after, Likeness { scope, needs_name: true })
-    add_renames(edit partners, before, after, Likeness { scope, needs_name: false })
+    for remnant in remnants(depth) {
+      invariant is_pairing(partners, before, after)
+      invariant are_pairs_within(step, partners, before, after)
+      invariant has_nearest_pairs(step - 1, partners, before, after)
+
+      add_renames(edit partners, before, after, Likeness { scope, remnant })
+    }
+
+    add_renames(edit partners, before, after, Likeness { scope, remnant: :nothing })
   }
 
   partners

@@ -197,10 +197,19 @@ fn feature_table(plan: Plan) -> List<Text> {
   lines
 }
 
+// If two paths differ in just one name, returns how many names come after it.
+fn changed_level(first: Str, second: Str) -> Int? {
+  if first.is_empty() or second.is_empty() { return none }
+  if parent_of(first) == parent_of(second) { return 0 }
+  if last_name(first) != last_name(second) { return none }
+  1 + try changed_level(parent_of(first), parent_of(second))
+}
+
 // Of two possible renames, the one with the lower rank is likelier.
-fn rank(was: Holding, now: Holding) -> (Int, Bool) {
+fn rank(was: Holding, now: Holding) -> (Int, Bool, Int) {
   owners_apart = if was.feature == now.feature { 0 } else if was.team == now.team { 1 } else { 2 }
-  (owners_apart, last_name(was.path) != last_name(now.path))
+  level = changed_level(was.path, now.path) else Int.max_value()
+  (owners_apart, last_name(was.path) != last_name(now.path), level)
 }
 
 // Returns the old resource that each new path continues, if there is one.

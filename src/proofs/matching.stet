@@ -34,7 +34,7 @@ spec fn has_every_rename(
 ) -> Bool {
   every index, now in after {
     every position, was in before {
-      if likeness.clue(was) == likeness.clue(now) {
+      if likeness.clue(was) is some(clue) and likeness.clue(now) == clue {
         partners.get(index) is some(some(_)) or is_paired(position, partners)
       }
     }
@@ -97,6 +97,13 @@ spec fn has_nearest_pairs(
         }
       }
     }
+  }
+}
+
+// True if this position is listed under its clue, or has no clue.
+spec fn is_listed(position: Size, clue: Clue?, candidates: Map<Clue, List<Size>>) -> Bool {
+  if clue is some(key) {
+    candidates.get(key) is some(waiting) and waiting.has(position)
   }
 }
 
