@@ -209,3 +209,13 @@ test "compare follows a change of owners" (first: u64, second: u64) with scenari
 
   with_tool(() => expect_the_models_report(before, after, 100))
 }
+
+test "a list whose lines end in CR alone isn't taken for one long comment" with scenarios {
+  with_tool(() => {
+    good = small_release()
+    owners = "# Who owns what\n{good.owners}".replace("\n", "\r")
+    write_release("r", release.Files { ..good, owners })
+    expect run_command("compare r r")
+      == refusal("r/owners.txt: line 1: there's a control character")
+  })
+}
