@@ -35,3 +35,17 @@ fn numbered_words(text: Str) -> Text {
 
 expect numbered_words("# note\r\n\r\n a\tb \r\nc #d") == "3:a+b 4:c+#d "
 expect numbered_words("a\nb\u{1b}[2J") fails BadLine { number: 2, .. }
+
+test "a control character or another kind of line break is refused anywhere in a line" {
+  code = each(each(0..=0xa0), 0x2028, 0x2029)
+  character = Char.of(u32(code)) else panic("these are all characters")
+  if character == '\n' { return }
+
+  (start, end) = each("|a b", "a|a b", "a | b", "a b| ", "| ", "|# a", "# a|b").cut('|')
+  text = "first\n{start}{character}{end else ""}\nlast"
+  if code is 9 | 0x20..=0x7e | 0xa0 {
+    expect numbered_words(text).ends_with("3:last ")
+  } else {
+    expect numbered_words(text) fails BadLine { number: 2, .. }
+  }
+}
