@@ -44,5 +44,6 @@ can have the same path.
 
 The name of a team or a feature can't begin with `(`.
 
-Both lists are in UTF-8, with no control characters. Blank lines are skipped, and so are lines that
-begin with `#`.
+Both lists are in UTF-8, and their lines end in LF or CR LF. No line can have a control character
+other than a tab, or a mark that changes the direction of text. Blank lines are skipped, and so are
+lines that begin with `#`.

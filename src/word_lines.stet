@@ -7,21 +7,22 @@ pub data BadLine { number: Int, message: Text }
 pub fn each_line<E>(text: Str, handle: fn(Int, [Str]) fails E) {
   for index, line in text.lines() {
     number = index + 1
-    words = line.words().list()
-    if words.is_empty() or words[0].starts_with("#") { continue }
 
-    // These words end up in reports, where they mustn't be able to steer a terminal.
-    if words.any(word => not is_printable(word)) {
+    // The words end up in reports, where they mustn't be able to steer a terminal. Comments are
+    // checked too, since another kind of line break would hide the lines that follow one.
+    if not is_printable(line) {
       fail BadLine { number, message: "there's a control character" }
     }
 
+    words = line.words().list()
+    if words.is_empty() or words[0].starts_with("#") { continue }
     handle(number, words)
   }
 }
 
-fn is_printable(word: Str) -> Bool {
-  for character in word.chars {
-    if character.is_unsafe_to_print() { return false }
+fn is_printable(line: Str) -> Bool {
+  for character in line.chars {
+    if character != '\t' and character.is_unsafe_to_print() { return false }
   }
 
   true
