@@ -219,3 +219,24 @@ test "a list whose lines end in CR alone isn't taken for one long comment" with 
       == refusal("r/owners.txt: line 1: there's a control character")
   })
 }
+
+test "a path, team or feature may have 1,024 bytes, and no more" with scenarios {
+  with_tool(() => {
+    longest = "t".repeat(1022) + "/a"
+    draft = draft_of([(longest, payload(4))])
+    write_release("r", files_of(draft, "team {longest} 0\nfeature {longest} {longest} {longest}"))
+    expect run_command("map r").stdout.ends_with("\t{longest}\t{longest}\t{longest}\n")
+
+    for line in ["team {longest}b 0", "feature {longest}b ui"] {
+      write_file("r/owners.txt", "team ui 0\n{line}")
+      expect run_command("map r")
+        == refusal("r/owners.txt: line 2: a name is longer than 1,024 bytes")
+    }
+
+    write_release("r", files_of(draft_of([(longest + "b", payload(4))])))
+    outcome = run_command("map r")
+    expect outcome.exit_code == 2 and outcome.stdout.is_empty()
+    expect outcome.stderr.starts_with("accountant: r/names.txt: the path of id ")
+    expect outcome.stderr.ends_with(" is longer than 1,024 bytes\n")
+  })
+}
