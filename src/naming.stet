@@ -3,9 +3,10 @@
 import ./bundle { Bundle, Content }
 import ./names { Names }
 import ./owners { Owner, Owners }
+import ./word_lines { Label }
 
 pub data Resource {
-  path: Text,
+  path: Label,
   owner: Owner,
   content: Content,
   parts: List<Size>,  // As in `bundle.Resource`.
@@ -42,7 +43,7 @@ pub fn Mismatch.message(self) -> Text {
   }
 }
 
-data Place { path: Text, owner: Owner }
+data Place { path: Label, owner: Owner }
 
 type Namer {
   names: read Names,

@@ -1,7 +1,7 @@
 // Reads an ownership list: the teams, their budgets, their features and what those own.
-import ./word_lines { BadLine }
+import ./word_lines { BadLine, Label }
 
-pub data Owner { team: Text, feature: Text }
+pub data Owner { team: Label, feature: Label }
 
 // The team and the feature for whatever the list leaves out. A list can't declare this name.
 pub const unowned = "(unowned)"

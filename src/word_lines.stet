@@ -1,5 +1,10 @@
 // The syntax that the name list and the ownership list have in common.
 
+// A path, or the name of a team or a feature. Each resource keeps a copy of all three, so without a
+// limit, memory could grow with the square of the input.
+pub const max_label_bytes = 1024
+pub type Label = Text where it.size <= max_label_bytes
+
 // A mistake in a list. Lines are counted from 1.
 pub data BadLine { number: Int, message: Text }
 
