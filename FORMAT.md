@@ -31,7 +31,7 @@ The first line gives the bundle's build number, and each other line names an id.
 
 A name is one word with no slash, and every table and resource in the bundle needs one. A *path* is
 the names of the tables above an entry and then its own, as in `settings/gear.svg`. No two entries
-can have the same path.
+can have the same path, and a path has at most 1,024 bytes.
 
 ## The ownership list
     team desktop 20000
@@ -42,7 +42,7 @@ can have the same path.
   resources and tables that the feature owns. A table's owner owns all that's in it, unless a longer
   path says otherwise. A feature may take several lines, and a path can only be listed once.
 
-The name of a team or a feature can't begin with `(`.
+The name of a team or a feature has at most 1,024 bytes, and can't begin with `(`.
 
 Both lists are in UTF-8, and their lines end in LF or CR LF. No line can have a control character
 other than a tab, or a mark that changes the direction of text. Blank lines are skipped, and so are

@@ -3,7 +3,7 @@
 import ./bundle { Bundle, Content }
 import ./names { Names }
 import ./owners { Owner, Owners }
-import ./word_lines { Label }
+import ./word_lines { Label, max_label_bytes }
 
 pub data Resource {
   path: Label,
@@ -33,12 +33,17 @@ pub spec fn is_sorted_by_feature(resources: [Resource]) -> Bool {
 }
 
 // A way in which a name list doesn't fit its bundle.
-pub type Mismatch = other_build(listed: u32, actual: u32) | unnamed(id: u32) | repeated(path: Text)
+pub type Mismatch =
+  | other_build(listed: u32, actual: u32)
+  | unnamed(id: u32)
+  | too_long(id: u32)
+  | repeated(path: Text)
 
 pub fn Mismatch.message(self) -> Text {
   match self {
     :other_build(listed, actual) => "it's for build {listed}, but the bundle is build {actual}"
     :unnamed(id) => "id {id} has no name"
+    :too_long(id) => "the path of id {id} is longer than {max_label_bytes.with_noun("byte")}"
     :repeated(path) => "two ids have the path {path}"
   }
 }
@@ -60,15 +65,16 @@ fn Namer.place(edit self, id: u32, parent: Size?) -> Place {
   claim every path in old @paths { @paths.has(path) }
 
   name = @names.by_id.get(id) else fail Mismatch.unnamed(id)
-  inherited = if parent is some(position) {
-    Place { path: "{@tables[position].path}/{name}", owner: @tables[position].owner }
+  (prefix, inherited) = if parent is some(position) {
+    ("{@tables[position].path}/", copy @tables[position].owner)
   } else {
-    Place { path: name, owner: owners.nobody() }
+    ("", owners.nobody())
   }
 
-  if @paths.has(inherited.path) { fail Mismatch.repeated(inherited.path) }
-  _ = @paths.add(inherited.path)
-  Place { owner: @owners.listed_owner(inherited.path) else inherited.owner, path: inherited.path }
+  path = Label.of(prefix + name) else fail Mismatch.too_long(id)
+  if @paths.has(path) { fail Mismatch.repeated(path) }
+  _ = @paths.add(path)
+  Place { owner: @owners.listed_owner(path) else inherited, path }
 }
 
 pub fn name_resources(packed: Bundle, name_list: Names, owner_list: Owners) -> Named {

@@ -1,5 +1,5 @@
 // Reads an ownership list: the teams, their budgets, their features and what those own.
-import ./word_lines { BadLine, Label }
+import ./word_lines { BadLine, Label, max_label_bytes }
 
 pub data Owner { team: Label, feature: Label }
 
@@ -10,8 +10,8 @@ pub type Budget = Int where it >= 0
 
 pub type Owners {
   pub readonly budgets: Map<Text, Budget> = Map(),  // By team.
-  pub readonly teams: Map<Text, Text> = Map(),      // By feature.
-  pub readonly features: Map<Text, Text> = Map(),   // By path.
+  pub readonly teams: Map<Text, Label> = Map(),     // By feature.
+  pub readonly features: Map<Text, Label> = Map(),  // By path.
 }
 
 pub fn nobody() -> Owner { Owner { team: unowned, feature: unowned } }
@@ -52,16 +52,25 @@ fn Owners.add_feature(edit self, number: Int, owner: Owner, paths: [Str]) {
   }
 }
 
+fn parse_name(number: Int, word: Str) -> Label {
+  if word.starts_with("(") {
+    fail BadLine { number, message: "a name can't begin with (" }
+  }
+
+  Label.of(word) else fail BadLine {
+    number,
+    message: "a name is longer than {max_label_bytes.with_noun("byte")}",
+  }
+}
+
 pub fn parse(text: Str) -> Owners {
   var owners = Owners {}
   word_lines.each_line(text, (number, words) => match words {
-    ["team" | "feature", name, ..] if name.starts_with("(") => fail BadLine {
-      number,
-      message: "a name can't begin with (",
+    ["team", team, budget] => owners.add_team(number, parse_name(number, team), budget)
+    ["feature", feature, team, ..] => {
+      owner = Owner { feature: parse_name(number, feature), team: parse_name(number, team) }
+      owners.add_feature(number, owner, words[3..])
     }
-    ["team", team, budget] => owners.add_team(number, team, budget)
-    ["feature", feature, team, ..] =>
-      owners.add_feature(number, Owner { team, feature }, words[3..])
     else => {
       fail BadLine { number, message: "expected `team NAME BUDGET` or `feature NAME TEAM PATH...`" }
     }
