@@ -117,6 +117,8 @@ fn run(command: Command) -> u8 {
 }
 
 fn main() -> u8 {
+  claim never uses files except [run]
+
   command = cli.read<Command>("accountant") catch e { return cli.report(e) }
   run(command) catch failure {
     (exit_code, message) = match failure {
