@@ -26,6 +26,14 @@ pub spec fn adds(account: Account, change: Change) -> Bool {
     and change.bytes == account.share
 }
 
+// True if something happened to the resource, and the change has its old or its new path.
+pub spec fn is_about(fate: Fate, change: Change) -> Bool {
+  match fate {
+    :added(account) | :removed(account) => change.path == account.path
+    :kept(was, now) => was != now and (change.path == was.path or change.path == now.path)
+  }
+}
+
 fn change_to(account: Account, cause: Cause, bytes: Int, detail: Str) -> Change {
   Change { team: account.owner.team, cause, bytes, path: account.path, detail }
 }
@@ -52,7 +60,7 @@ fn explain_kept(was: Account, now: Account) -> List<Change> {
       == matching.share_for(team, now) - matching.share_for(team, was)
   }
 
-  claim every change in result { change.cause != :added }
+  claim every change in result { change.cause != :added and is_about(:kept(was, now), change) }
 
   var changes = List<Change>()
   if was.owner.team != now.owner.team {
@@ -78,6 +86,7 @@ pub fn explain(fate: Fate) -> List<Change> {
     result.sum(change => bytes_for(team, change)) == growth_for(team, fate)
   }
 
+  claim every change in result { is_about(fate, change) }
   claim if fate is :added(now) {
     result.size == 1 and adds(now, result[0])
   } else {

@@ -151,6 +151,11 @@ spec fn is_fair_addition(change: Change, before: [Account], after: [Account]) ->
   }
 }
 
+// True if the resource at this path has the same content, owner and sharing in both releases.
+spec fn is_only_renumbered(path: Str, before: [Account], after: [Account]) -> Bool {
+  any now in after { now.path == path and before.has(now) }
+}
+
 spec fn is_unlike_all(now: Account, before: [Account]) -> Bool {
   every was in before { was.path != now.path and was.content != now.content }
 }
@@ -187,6 +192,13 @@ pub fn compare(before: Ledger, after: Ledger, budgets: Map<Text, Budget>) -> Com
     if is_unlike_all(now, before.accounts) { is_listed_as_added(now, result.teams) }
   }
 
+  // What was only renumbered isn't listed under any other cause either.
+  claim every _, team in result.teams {
+    every change in team.changes {
+      not is_only_renumbered(change.path, before.accounts, after.accounts)
+    }
+  }
+
   var teams = add_up_shares(before.accounts, after.accounts, budgets), unchanged_count = 0
   fates = matching.match_up(before.accounts, after.accounts)
   for index, fate in fates {
@@ -202,6 +214,12 @@ pub fn compare(before: Ledger, after: Ledger, budgets: Map<Text, Budget>) -> Com
     invariant every change: Change {
       if is_filed(change, teams) and change.cause == :added {
         is_fair_addition(change, before.accounts, after.accounts)
+      }
+    }
+
+    invariant every change: Change {
+      if is_filed(change, teams) {
+        not is_only_renumbered(change.path, before.accounts, after.accounts)
       }
     }
 
