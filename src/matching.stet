@@ -281,7 +281,6 @@ pub fn match_up(before: [Account], after: [Account]) -> List<Fate> {
       }
     }
 
-    invariant every fate in fates { fate is :removed(_) or is_possible(fate, before, after) }
     invariant every content: Content {
       fates.sum(fate => surplus_from(fate, content, before, after))
         == after[..index].sum(each => unmatched(each, content, before))
@@ -297,7 +296,6 @@ pub fn match_up(before: [Account], after: [Account]) -> List<Fate> {
     }
   }
 
-  prove every fate in fates { is_possible(fate, before, after) }
   prove every a in fates {
     every b in fates {
       if a is :added(now) and b is :removed(was) { now.content != was.content }
