@@ -17,17 +17,34 @@ SPEC.md is a short brief, so these were decided without the owner.
   budget is 0, so that leaving a resource off the list can't get growth past the budgets.
 - **Should a bundle have a checksum?** It has none, so rule 6 can only mean damage that breaks
   FORMAT.md. A changed byte inside a payload makes another valid bundle, and shows as an edit.
+- **Is the build number enough to tie a name list to its bundle?** It's taken to be. A list from
+  another bundle with the same number passes if it happens to name every id, and then paths and owners
+  are wrong. Refusing ids that aren't in the bundle would catch most of those, but would also refuse a
+  list that names resources which the build left out. A digest of the bundle in the list would catch all.
+- **Should a payload's padding count as its own?** It's overhead, so it's in no budget and no saving.
+  That matters with a large alignment: at 4,096, a feature with three 1-byte payloads is said to save
+  51 bytes, and with their padding it would be 12,324.
+- **Should odd bytes be spread out?** They always go to the features that come first by name, and that
+  adds up. If two features share 5,000 odd-sized strings, renaming one can move 5,000 bytes to the
+  other's team and put it over budget. Taking turns would even that out, but one new string could then
+  move the odd bytes of many others.
+- **Should storing the same content twice be a cause of its own?** It shows as `sharing`. So if a build
+  stops pooling a payload, the report has the right bytes but doesn't say that there's a second copy.
+- **May a release's files be links to somewhere outside its folder?** No, they're refused, so that a
+  downloaded release can't make the command read other files. That also stops two releases from linking
+  to one ownership list.
 
 ## Rules that must always hold
 1. The teams' shares plus overhead add up to the file's exact size.
 2. The teams' changes plus the change in overhead add up to the file's exact growth, and the reasons
    given for a team add up to that team's growth.
 3. A resource that was only renumbered never counts as new. Nor does one that was only renamed, unless
-   the new release uses its old path for another resource, because paths are matched first.
+   the new release uses its old path for another resource, because paths are matched first, or has a
+   new copy of it that's as good a match, by the order below.
 4. What removing a feature would save never includes bytes that another feature still uses.
 5. Features that share some bytes pay equal shares of them, to within a byte, and nobody else pays
    for them.
-6. A damaged bundle, or a name list from another build, is refused and never guessed at.
+6. A damaged bundle, or a name list with another build's number, is refused and never guessed at.
 
 ## Other rules
 - When bytes don't divide evenly, the odd ones go to the features that come first by name.
@@ -45,4 +62,5 @@ SPEC.md is a short brief, so these were decided without the owner.
   Overhead has no budget.
 - A path in the ownership list that isn't in the bundle gets a warning, and doesn't change the exit
   code. An id in the name list that isn't in the bundle is ignored.
-- `sample` refuses a folder that already has anything in it.
+- `sample` refuses a folder that already has anything in it, or whose parent is missing. It also
+  refuses `.`, even if that's empty.

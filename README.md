@@ -12,14 +12,14 @@ A release is a folder with a bundle (`bundle.rsb`), its name list (`names.txt`) 
 list (`owners.txt`). [FORMAT.md](FORMAT.md) describes all three.
 
 - `sample FOLDER` creates a new folder that holds `old` and `new`. `--seed N` gives other ids, and
-  `--extra N` adds about N small resources.
+  `--extra N` adds about N small resources. Each million of them takes about 0.9 GB of memory.
 - `compare OLD NEW` prints each team's growth against its budget, the causes, each team's 10 largest
   changes (or `--top N`, or `--all`), and what removing each feature from NEW would save. Two
   releases of a million resources each take about 7 seconds and 1.3 GB.
 - `map RELEASE` lists every byte range and who pays for it, as tab-separated values.
 
 It exits with 1 if a team is over its budget, 2 for a bad argument or input, and 3 if it can't write
-its output.
+its output. A closed pipe, as with `| head`, ends it with 141.
 
 ## Reading a report
 The sample's begins like this. [Here is all of it.](test/sample-report.txt)
@@ -42,6 +42,9 @@ them. *Overhead* is the header, the padding, the tables' own entries, and whatev
 Resources are matched by path, and those that are left over by identical content. So a rename isn't
 seen if its old path is used again. Rename `tabs/a` to `tabs/b` and `tabs/b` to `tabs/c`, and the
 report has `tabs/a` removed, `tabs/b` edited and `tabs/c` added. The teams' totals are still right.
+Where several resources have the same content, their owners and paths decide the pairs, in the order
+that [NOTES.md](NOTES.md) gives. Equal content is all the evidence there is, so one team dropping an
+"OK" while another adds one reads as a rename and a handover.
 
 | Cause | What happened to the resource |
 |-|-|
@@ -72,11 +75,16 @@ budgets is only tested, and contents are compared by their size and SHA-256.
 - A resource is never listed as added if the old release had its path. Nor is it if renames can
   explain it: its content has to be at more new paths than it was at paths that are gone. A rename
   whose old path is used again isn't covered, as shown above.
+- A resource that keeps its path, content, owner and share, and is shared by as many features as
+  before, isn't listed under any cause.
 - A resource whose path and content are both new is always listed as added, under its own team.
-- No two resources of a release have the same path, and no old resource is matched twice. Which of
-  several resources with the same content are paired is only tested.
+- No two resources of a release have the same path, and no old resource is matched twice.
+- The matching looks for a rename within the feature first, and then within the team. It never leaves
+  either of them both losing and gaining the same content, unless a path or a feature itself changes
+  hands. How the paths choose among the rest, and listing the pairs as renames and handovers, are only
+  tested.
 - A feature's savings are exactly the bytes that it uses and no other feature does.
-- A name list from another build is refused.
+- A name list whose build number isn't the bundle's is refused. Reading the two numbers is only tested.
 - Only `sample` writes files.
 
 The proofs stop before the text. The whole report and the whole map are tested against a slow model

@@ -246,8 +246,8 @@ pub fn match_up(before: [Account], after: [Account]) -> List<Fate> {
     result.count(fate => is_addition_of(content, fate)) == max(surplus(content, before, after), 0)
   }
 
-  // A feature or a team never both loses and gains the same content, whether by a removal, an
-  // addition or a rename that crosses to another owner.
+  // A feature or a team never both loses and gains the same content, unless a path or a feature
+  // itself changes hands.
   claim every a in result {
     every b in result {
       if a is :removed(was) | :kept(was, _)
