@@ -240,3 +240,85 @@ test "a path, team or feature may have 1,024 bytes, and no more" with scenarios 
     expect outcome.stderr.ends_with(" is longer than 1,024 bytes\n")
   })
 }
+
+// Its bundle has the ids 1, 2 and 3.
+fn release_named_by(build: u32, names: Str, payloads: [Text] = ["abcdef"]) -> release.Files {
+  files = plans.spelled_out(
+    build,
+    [("tabs", :nested_table), ("tabs/strip.js", :payload(0)), ("play", :string(0))],
+    "team desktop 0\nteam media 0\nfeature tabs desktop tabs\nfeature player media play\n",
+    payloads,
+    ["Play"],
+  )
+
+  release.Files { ..files, names: "build {build}\n{names}" }
+}
+
+const right_names = "1 tabs\n2 strip.js\n3 play\n"
+
+test "another sample's name list is refused, though it has the same build number" with scenarios {
+  with_tool(() => {
+    _ = run_command("sample plain")
+    _ = run_command("sample larger --extra 100")
+    write_file("plain/new/names.txt", read_file("larger/new/names.txt") else panic("it was made"))
+    outcome = run_command("compare plain/old plain/new")
+    expect outcome.exit_code == 2 and outcome.stdout.is_empty()
+    expect outcome.stderr.starts_with("accountant: plain/new/names.txt: id ")
+    expect outcome.stderr.ends_with(" isn't in the bundle\n")
+  })
+}
+
+test "a name list is refused for the lowest id that its bundle doesn't have" with scenarios {
+  with_tool(() => {
+    write_release("old", release_named_by(7, right_names))
+    write_release("new", release_named_by(8, "100 pause\n1 tabs\n3 strip.js\n2 play\n40 stop\n"))
+    expect run_command("compare old new") == refusal("new/names.txt: id 40 isn't in the bundle")
+
+    write_release("old", release_named_by(7, right_names + "0 gone\n"))
+    expect run_command(each("map old", "compare old new"))
+      == refusal("old/names.txt: id 0 isn't in the bundle")
+  })
+}
+
+test "an extra id doesn't hide another fault, even in the other release" with scenarios {
+  with_tool(() => {
+    write_release("extra", release_named_by(7, right_names + "0 gone\n"))
+    write_release("unnamed", release_named_by(6, "0 gone\n1 tabs\n2 strip.js\n"))
+    write_release("twice", release_named_by(6, "0 gone\n1 tabs\n2 strip.js\n3 tabs\n"))
+    write_release("good", release_named_by(7, right_names))
+    (bad, message) = each(
+      ("unnamed", "unnamed/names.txt: id 3 has no name"),
+      ("twice", "twice/names.txt: two ids have the path tabs"),
+      ("missing", "missing/bundle.rsb: no such file or folder"),
+    )
+
+    for folders in ["{bad} good", "{bad} extra", "extra {bad}"] {
+      expect run_command("compare {folders}") == refusal(message)
+    }
+  })
+}
+
+test "a comment, an unused payload or a stale path isn't an extra id" with scenarios {
+  with_tool(() => {
+    files = release_named_by(7, right_names + "# 40 stop\n", ["abcdef", "zz"])
+    write_release("r", release.Files {
+      ..files,
+      owners: files.owners + "feature player media pause",
+    })
+
+    expected = """
+      offset size kind share team feature resource
+      0 24 header 24 (overhead) - -
+      24 10 payload 10 desktop tabs tabs/strip.js
+      34 6 payload 6 (overhead) - -
+      40 8 string 8 media player play
+      48 12 table 12 (overhead) - -
+      60 12 entry 12 desktop tabs tabs/strip.js
+      72 12 entry 12 media player play
+      """
+    expect run_command("map r") == CommandResult {
+      stdout: expected.replace(" ", "\t") + "\n",
+      stderr: "accountant: r/owners.txt: warning: pause isn't in the bundle\n",
+    }
+  })
+}

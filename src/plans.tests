@@ -162,6 +162,30 @@ pub fn Plan.files(self) -> Files {
   Files { bundle: @bundle_bytes(), names, owners }
 }
 
+// Writes a release that a test spells out. It has no padding, and its ids count up from 1.
+pub fn spelled_out(
+  build: u32,
+  entries: [(Str, Body)],
+  owners: Str,
+  payloads: [Text] = [],
+  strings: [Text] = [],
+) -> Files {
+  plan = Plan {
+    build,
+    alignment: 1,
+    payloads,
+    strings,
+    entries: List.filled_by(entries.size, at => {
+      Entry { path: entries[at].0, id: u32(at + 1), body: entries[at].1 }
+    }),
+    budgets: Map(),
+    teams: Map(),
+    features: Map(),
+  }
+
+  Files { ..plan.files(), owners }
+}
+
 fn has_repeats(texts: [Text]) -> Bool { Set.of(texts).size < texts.size }
 
 test "the first hundred seeds have each thing that the packer never writes" {
