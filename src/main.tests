@@ -322,3 +322,34 @@ test "a comment, an unused payload or a stale path isn't an extra id" with scena
     }
   })
 }
+
+test "only a list of exactly the bundle's ids gives a report or a map" (
+  seed: u64,
+  dropped: List<u8>,
+  added: List<u32>,
+) with scenarios {
+  plan = plans.draw(seed)
+  ids = plan.entries.map(entry => entry.id)
+  unnamed = ids.filter(id => dropped.any(each => each == id))
+  extra = Set.of(added).keys().filter(id => not ids.has(id))
+
+  var names = "build {plan.build}\n"
+  for id in extra + ids {
+    if not unnamed.has(id) { names.add("{id} name{id}\n") }
+  }
+
+  with_tool(() => {
+    write_release("good", plan.files())
+    write_release("r", release.Files { ..plan.files(), names })
+    for command in ["map r", "compare good r", "compare r good"] {
+      outcome = run_command(command)
+      is_refused = not unnamed.is_empty() or not extra.is_empty()
+      expect (outcome.exit_code == 2) == is_refused and outcome.stdout.is_empty() == is_refused
+      if not unnamed.is_empty() {
+        expect unnamed.any(id => outcome.stderr.ends_with(" r/names.txt: id {id} has no name\n"))
+      } else if extra.min() is some(id) {
+        expect outcome.stderr.ends_with(" r/names.txt: id {id} isn't in the bundle\n")
+      }
+    }
+  })
+}

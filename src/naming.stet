@@ -77,8 +77,19 @@ fn Namer.place(edit self, id: u32, parent: Size?) -> Place {
   Place { owner: @owners.listed_owner(path) else inherited, path }
 }
 
+spec fn has_id(packed: Bundle, id: u32) -> Bool {
+  (any each_table in packed.tables { each_table.id == id })
+    or any stored in packed.resources { stored.id == id }
+}
+
+// Rule 6. The list is for this build, and names the ids of its tables and resources and no others.
+pub spec fn is_list_of(name_list: Names, packed: Bundle) -> Bool {
+  name_list.build == packed.build
+    and every id: u32 { name_list.by_id.has(id) == has_id(packed, id) }
+}
+
 pub fn name_resources(packed: Bundle, name_list: Names, owner_list: Owners) -> Named {
-  claim if name_list.build != packed.build { fails }
+  claim if succeeds { is_list_of(name_list, packed) }
 
   // No resource is lost or made up, and each keeps its content and the parts that it needs.
   claim if succeeds {

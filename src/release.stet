@@ -39,13 +39,13 @@ spec fn is_accounted_for(loaded: Release, packed: Bundle, resources: [Resource])
 pub fn Release.new(files: Files) -> Release {
   claim if succeeds { result.ledger.size == files.bundle.size }
 
-  // Rule 6. Nothing is made of a file that its reader refuses, or of another build's names.
+  // Rule 6. Nothing is made of a file that its reader refuses, or of another bundle's names.
   claim if succeeds {
     bundle.parse(files.bundle) returns packed
       and names.parse(files.names) returns name_list
       and owners.parse(files.owners) returns owner_list
       and naming.name_resources(packed, name_list, owner_list) returns _
-      and name_list.build == packed.build
+      and naming.is_list_of(name_list, packed)
   }
 
   // Any other files make a release, whose figures are those of what was read.
