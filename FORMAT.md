@@ -29,9 +29,9 @@ The first line gives the bundle's build number, and each other line names an id.
     17 settings
     903 gear.svg
 
-A name is one word with no slash, and every table and resource in the bundle needs one. A *path* is
-the names of the tables above an entry and then its own, as in `settings/gear.svg`. No two entries
-can have the same path, and a path has at most 1,024 bytes.
+A name is one word with no slash. Every table and resource in the bundle needs one, and the list can't
+name any other id. A *path* is the names of the tables above an entry and then its own, as in
+`settings/gear.svg`. No two entries can have the same path, and a path has at most 1,024 bytes.
 
 ## The ownership list
     team desktop 20000

@@ -17,10 +17,6 @@ SPEC.md is a short brief, so these were decided without the owner.
   budget is 0, so that leaving a resource off the list can't get growth past the budgets.
 - **Should a bundle have a checksum?** It has none, so rule 6 can only mean damage that breaks
   FORMAT.md. A changed byte inside a payload makes another valid bundle, and shows as an edit.
-- **Is the build number enough to tie a name list to its bundle?** It's taken to be. A list from
-  another bundle with the same number passes if it happens to name every id, and then paths and owners
-  are wrong. Refusing ids that aren't in the bundle would catch most of those, but would also refuse a
-  list that names resources which the build left out. A digest of the bundle in the list would catch all.
 - **Should a payload's padding count as its own?** It's overhead, so it's in no budget and no saving.
   That matters with a large alignment: at 4,096, a feature with three 1-byte payloads is said to save
   51 bytes, and with their padding it would be 12,324.
@@ -44,7 +40,9 @@ SPEC.md is a short brief, so these were decided without the owner.
 4. What removing a feature would save never includes bytes that another feature still uses.
 5. Features that share some bytes pay equal shares of them, to within a byte, and nobody else pays
    for them.
-6. A damaged bundle, or a name list with another build's number, is refused and never guessed at.
+6. A damaged bundle is refused and never guessed at. So is a name list that has another build's
+   number, or doesn't name exactly the ids of its bundle's tables and resources. It never gives a
+   report or a map.
 
 ## Other rules
 - When bytes don't divide evenly, the odd ones go to the features that come first by name.
@@ -61,6 +59,9 @@ SPEC.md is a short brief, so these were decided without the owner.
 - A team may grow by exactly its budget. One that the new list doesn't declare has a budget of 0.
   Overhead has no budget.
 - A path in the ownership list that isn't in the bundle gets a warning, and doesn't change the exit
-  code. An id in the name list that isn't in the bundle is ignored.
+  code.
+- A name list with ids that aren't in its bundle is refused with `id N isn't in the bundle`, for the
+  lowest of them. Any other fault in either release is reported instead. If both lists have such ids,
+  the old release's is reported.
 - `sample` refuses a folder that already has anything in it, or whose parent is missing. It also
   refuses `.`, even if that's empty.

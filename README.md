@@ -9,7 +9,9 @@ another.
     tmp/main map tmp/demo/new
 
 A release is a folder with a bundle (`bundle.rsb`), its name list (`names.txt`) and its ownership
-list (`owners.txt`). [FORMAT.md](FORMAT.md) describes all three.
+list (`owners.txt`). [FORMAT.md](FORMAT.md) describes all three. A name list is refused unless it has
+its bundle's build number and names exactly its ids. Nothing else ties the two together, so a list with
+the right number and exactly the right ids is believed, even if it was made for another bundle.
 
 - `sample FOLDER` creates a new folder that holds `old` and `new`. `--seed N` gives other ids, and
   `--extra N` adds about N small resources. Each million of them takes about 0.9 GB of memory.
@@ -84,7 +86,9 @@ budgets is only tested, and contents are compared by their size and SHA-256.
   hands. How the paths choose among the rest, and listing the pairs as renames and handovers, are only
   tested.
 - A feature's savings are exactly the bytes that it uses and no other feature does.
-- A name list whose build number isn't the bundle's is refused. Reading the two numbers is only tested.
+- A name list is refused unless it has the bundle's build number, and names exactly the ids of its
+  tables and resources. Reading the numbers and the ids, the message, and that nothing is printed on
+  standard output, are only tested.
 - Only `sample` writes files.
 
 The proofs stop before the text. The whole report and the whole map are tested against a slow model

@@ -31,7 +31,7 @@ CompareOptions is cli.Cli { top as "--top N" }
 SampleOptions is cli.Cli { seed as "--seed N", extra as "--extra N" }
 
 // Each case holds the message for the user.
-type Failure = bad_input(Text) | lost_output(Text)
+type Failure = bad_input(Text) | extra_id(Text) | lost_output(Text)
 
 fn read_files(folder: Path) -> release.Files {
   release.Files {
@@ -44,7 +44,8 @@ fn read_files(folder: Path) -> release.Files {
 fn load(folder: cli.File) -> Release {
   files = read_files(folder.path()) catch e { fail Failure.bad_input("{e.unquoted()}") }
   loaded = Release.new(files) catch e {
-    fail Failure.bad_input("{folder.text()}/{e.file}: {e.message}")
+    message = "{folder.text()}/{e.file}: {e.message}"
+    fail if e.is_extra_id { Failure.extra_id(message) } else { Failure.bad_input(message) }
   }
 
   // A misspelled path would otherwise send a feature's bytes to another team unnoticed.
@@ -71,7 +72,12 @@ fn print_map(folder: cli.File) -> u8 {
 
 // Returns 1 if a team is over its budget.
 fn print_comparison(old_folder: cli.File, new_folder: cli.File, options: CompareOptions) -> u8 {
-  before = load(old_folder)
+  before = load(old_folder) catch :extra_id(message) {
+    // Any other fault is reported first, even if it's in the new release.
+    _ = load(new_folder) catch :extra_id(_) {}
+    fail Failure.extra_id(message)
+  }
+
   after = load(new_folder)
   compared = comparison.compare(before.ledger, after.ledger, after.owners.budgets)
   top = if options.all { Size.largest() } else { options.top }
@@ -122,7 +128,7 @@ fn main() -> u8 {
   command = cli.read<Command>("accountant") catch e { return cli.report(e) }
   run(command) catch failure {
     (exit_code, message) = match failure {
-      :bad_input(text) => (u8(2), text)
+      :bad_input(text) | :extra_id(text) => (u8(2), text)
       :lost_output(text) => (u8(3), text)
     }
 

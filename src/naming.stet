@@ -38,6 +38,7 @@ pub type Mismatch =
   | unnamed(id: u32)
   | too_long(id: u32)
   | repeated(path: Text)
+  | extra(id: u32)
 
 pub fn Mismatch.message(self) -> Text {
   match self {
@@ -45,6 +46,7 @@ pub fn Mismatch.message(self) -> Text {
     :unnamed(id) => "id {id} has no name"
     :too_long(id) => "the path of id {id} is longer than {max_label_bytes.with_noun("byte")}"
     :repeated(path) => "two ids have the path {path}"
+    :extra(id) => "id {id} isn't in the bundle"
   }
 }
 
@@ -59,7 +61,7 @@ type Namer {
 
 fn Namer.place(edit self, id: u32, parent: Size?) -> Place {
   claim if succeeds {
-    not (old @paths).has(result.path) and @paths.has(result.path)
+    @names.by_id.has(id) and not (old @paths).has(result.path) and @paths.has(result.path)
   }
 
   claim every path in old @paths { @paths.has(path) }
@@ -86,6 +88,17 @@ spec fn has_id(packed: Bundle, id: u32) -> Bool {
 pub spec fn is_list_of(name_list: Names, packed: Bundle) -> Bool {
   name_list.build == packed.build
     and every id: u32 { name_list.by_id.has(id) == has_id(packed, id) }
+}
+
+// Returns the lowest id that the list names and the bundle doesn't have.
+fn lowest_extra_id(packed: Bundle, name_list: Names) -> u32? {
+  claim if result is some(lowest) { name_list.by_id.has(lowest) and not has_id(packed, lowest) }
+  claim every id, _ in name_list.by_id {
+    has_id(packed, id) or (result is some(lowest) and lowest <= id)
+  }
+
+  ids = Set.of(packed.tables.map(each => each.id) + packed.resources.map(each => each.id))
+  name_list.by_id.keys().filter(id => not ids.has(id)).min()
 }
 
 pub fn name_resources(packed: Bundle, name_list: Names, owner_list: Owners) -> Named {
@@ -118,6 +131,8 @@ pub fn name_resources(packed: Bundle, name_list: Names, owner_list: Owners) -> N
     Place { path, owner } = namer.place(stored.id, stored.parent)
     resources.push(Resource { path, owner, content: stored.content, parts: stored.parts })
   }
+
+  if lowest_extra_id(packed, name_list) is some(id) { fail Mismatch.extra(id) }
 
   resources.sort_by(resource => (resource.owner.feature[..], resource.path[..]))
   stale_paths = owner_list.features.keys().filter(path => not namer.paths.has(path))

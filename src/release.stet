@@ -21,7 +21,7 @@ pub data Release {
 }
 
 // `file` is one of the three names above.
-pub data BadFile { file: Text, message: Text }
+pub data BadFile { file: Text, message: Text, is_extra_id: Bool = false }
 
 // Rules 4 and 5, of a whole release that has this bundle and these resources.
 spec fn is_accounted_for(loaded: Release, packed: Bundle, resources: [Resource]) -> Bool {
@@ -71,7 +71,7 @@ pub fn Release.new(files: Files) -> Release {
   }
 
   named = naming.name_resources(packed, name_list, owner_list) catch e {
-    fail BadFile { file: names_file, message: e.message() }
+    fail BadFile { file: names_file, message: e.message(), is_extra_id: e is :extra(_) }
   }
 
   Release {
