@@ -58,3 +58,19 @@ test "a font that moves within a team isn't taken over from someone who dropped 
   expect compared.teams["desktop"].causes() == ["renamed menu/font", "sharing menu/font"]
   expect compared.teams["(unowned)"].causes() == ["removed stray/font"]
 }
+
+test "renaming a feature that shares 5,000 odd-sized strings doesn't grow another team" {
+  var draft = packer.Draft { build: 1 }
+  for number in 0..5000 {
+    for folder in ["a", "b"] {
+      draft.resources["{folder}/{number}"] = :string(number.zero_pad(5))
+    }
+  }
+
+  owner_list = "team desktop 1000\nteam media 1000\nfeature tabs desktop a\nfeature player media b"
+  before = Release.new(files_of(draft, owner_list))
+  after = Release.new(files_of(draft, owner_list.replace("player", "video")))
+  compared = compare(before.ledger, after.ledger, after.owners.budgets)
+  expect compared.teams["desktop"].growth() == 0 and compared.teams["media"].growth() == 0
+  expect compared.is_within_budgets()
+}

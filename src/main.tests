@@ -353,3 +353,128 @@ test "only a list of exactly the bundle's ids gives a report or a map" (
     }
   })
 }
+
+test "renaming a feature leaves the odd bytes with its team" with scenarios {
+  entries: List<(Str, plans.Body)> = [
+    ("a", :nested_table),
+    ("a/yes", :string(0)),
+    ("a/close", :string(1)),
+    ("a/next", :string(2)),
+    ("b", :nested_table),
+    ("b/yes", :string(0)),
+    ("b/close", :string(1)),
+    ("b/next", :string(2)),
+  ]
+  strings: List<Text> = ["Yes", "Close", "Next tab?"]
+  owners = "team desktop 0\nteam media 0\nfeature tabs desktop a\nfeature player media b\n"
+  with_tool(() => {
+    write_release("old", plans.spelled_out(1, entries, owners, strings: strings))
+    renamed = owners.replace("player", "video")
+    write_release("new", plans.spelled_out(2, entries, renamed, strings: strings))
+    expected = """
+      From build 1 to build 2: 0 bytes
+
+      Team        Old  New  Growth  Budget  Verdict
+      desktop      52   52       0       0  ok
+      media        49   49       0       0  ok
+      (overhead)   48   48       0
+      Total       149  149       0
+
+      Cause       Resources  Growth
+      unchanged           6       0
+      (overhead)                  0
+      Total                       0
+
+      Feature  Team     Share  Removing it saves
+      tabs     desktop     52                 36
+      video    media       49                 36
+      """
+    expect run_command("compare old new") == CommandResult { stdout: expected + "\n" }
+  })
+}
+
+test "odd bytes and the lines of a byte range go by team, and then by feature" with scenarios {
+  font = plans.Body.payload(0)
+  files = plans.spelled_out(
+    3,
+    [("v", font), ("w", font), ("x", :alias("v")), ("y", font), ("z", font)],
+    """
+      team desktop 0
+      team media 0
+      feature audio media v
+      feature tabs desktop w
+      feature menus desktop x
+      feature zoom desktop y
+      """,
+    ["0123456789"],
+  )
+
+  with_tool(() => {
+    write_release("r", files)
+    expected = """
+      offset size kind share team feature resource
+      0 24 header 24 (overhead) - -
+      24 14 payload 3 (unowned) (unowned) z
+      24 14 payload 3 desktop menus x
+      24 14 payload 3 desktop tabs w
+      24 14 payload 3 desktop zoom y
+      24 14 payload 2 media audio v
+      38 12 entry 6 desktop menus x
+      38 12 entry 6 media audio v
+      50 12 entry 12 desktop tabs w
+      62 12 entry 12 desktop menus x
+      74 12 entry 12 desktop zoom y
+      86 12 entry 12 (unowned) (unowned) z
+      """
+    expect run_command("map r") == CommandResult { stdout: expected.replace(" ", "\t") + "\n" }
+  })
+}
+
+test "the last tie between two possible renames goes by team" with scenarios {
+  teams = "team desktop 0\nteam media 0\nteam web 20\n"
+  before = plans.spelled_out(
+    1,
+    [("p", :payload(0)), ("q", :payload(1))],
+    teams + "feature tabs desktop p\nfeature audio media q\n",
+    ["icon", "icon"],
+  )
+
+  after = plans.spelled_out(2, [("r", :payload(0))], teams + "feature forms web r\n", ["icon"])
+  with_tool(() => {
+    write_release("old", before)
+    write_release("new", after)
+    expected = """
+      From build 1 to build 2: -20 bytes
+
+      Team        Old  New  Growth  Budget  Verdict
+      web           0   20     +20      20  ok
+      desktop      20    0     -20       0  ok
+      media        20    0     -20       0  ok
+      (overhead)   24   24       0
+      Total        64   44     -20
+
+      Cause        Resources  Growth
+      removed              1     -20
+      renamed              1       0
+      taken over           1     +20
+      handed over          1     -20
+      unchanged            0       0
+      (overhead)                   0
+      Total                      -20
+
+      web: +20
+        +20  taken over  r (from desktop)
+          0  renamed     r (was p)
+
+      desktop: -20
+        -20  handed over  p (to web)
+
+      media: -20
+        -20  removed  q (4 bytes)
+
+      Feature  Team  Share  Removing it saves
+      forms    web      20                 20
+      """
+    expect run_command("compare old new") == CommandResult { stdout: expected + "\n" }
+  })
+}
