@@ -478,3 +478,41 @@ test "the last tie between two possible renames goes by team" with scenarios {
     expect run_command("compare old new") == CommandResult { stdout: expected + "\n" }
   })
 }
+
+fn with_feature_renamed(plan: plans.Plan, feature: Str, name: Str) -> plans.Plan {
+  var renamed = copy plan
+  if renamed.teams.swap_remove(feature) is some(team) { renamed.teams[name] = team }
+  for path, owner in plan.features {
+    if owner == feature { renamed.features[path] = name }
+  }
+
+  renamed
+}
+
+// The table of teams, and the exit code.
+fn verdicts(before: plans.Plan, after: plans.Plan) -> (List<Text>, Int) {
+  write_release("old", before.files())
+  write_release("new", after.files())
+  outcome = run_command("compare old new")
+  (tables_in(outcome.stdout)[1], outcome.exit_code)
+}
+
+// One for each place in the order of the drawn features and `(unowned)`.
+const unused_names: List<Text> = ["!", "Zoom", "cast", "pdf", "tabs2", "écran"]
+
+test "a feature's new name changes no team's share, growth or verdict" (
+  first: u64,
+  second: u64,
+  choice: u8,
+) with scenarios {
+  before = plans.draw(first)
+  after = plans.draw(second)
+  name = unused_names[choice % unused_names.size]
+  with_tool(() => {
+    expected = verdicts(before, after)
+    for feature in plans.feature_names {
+      expect verdicts(before, with_feature_renamed(after, feature, name)) == expected
+      expect verdicts(with_feature_renamed(before, feature, name), after) == expected
+    }
+  })
+}

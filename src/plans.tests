@@ -22,12 +22,12 @@ pub data Plan {
 }
 
 // There are few of each thing, so that resources often collide, within a release and between two.
-// `ui2` begins like `ui`, but isn't in it.
+// `ui2` begins like `ui`, but isn't in it. The first team's name comes before `(unowned)`.
 const table_paths: List<Text> = ["ui", "ui/tabs", "ui2"]
 const resource_names: List<Text> = ["a", "b", "c"]
 const contents: List<Text> = ["", "yes", "non", "réglages", "a rather longer one".repeat(53)]
-const team_names: List<Text> = ["art", "desktop", "media"]
-const feature_names: List<Text> = ["brand", "menu", "tabs", "video"]
+const team_names: List<Text> = ["!art", "desktop", "media"]
+pub const feature_names: List<Text> = ["brand", "menu", "tabs", "video"]
 
 // Returns the path of the table that holds this path, which is empty for the top table.
 pub fn parent_of(path: Str) -> Str {
