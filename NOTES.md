@@ -20,10 +20,6 @@ SPEC.md is a short brief, so these were decided without the owner.
 - **Should a payload's padding count as its own?** It's overhead, so it's in no budget and no saving.
   That matters with a large alignment: at 4,096, a feature with three 1-byte payloads is said to save
   51 bytes, and with their padding it would be 12,324.
-- **Should odd bytes be spread out?** They always go to the features that come first by name, and that
-  adds up. If two features share 5,000 odd-sized strings, renaming one can move 5,000 bytes to the
-  other's team and put it over budget. Taking turns would even that out, but one new string could then
-  move the odd bytes of many others.
 - **Should storing the same content twice be a cause of its own?** It shows as `sharing`. So if a build
   stops pooling a payload, the report has the right bytes but doesn't say that there's a second copy.
 - **May a release's files be links to somewhere outside its folder?** No, they're refused, so that a
@@ -38,20 +34,23 @@ SPEC.md is a short brief, so these were decided without the owner.
    the new release uses its old path for another resource, because paths are matched first, or has a
    new copy of it that's as good a match, by the order below.
 4. What removing a feature would save never includes bytes that another feature still uses.
-5. Features that share some bytes pay equal shares of them, to within a byte, and nobody else pays
-   for them.
+5. Features that share some bytes pay for all of them, in shares that differ by a byte at most, and
+   nobody else pays for them.
 6. A damaged bundle is refused and never guessed at. So is a name list that has another build's
    number, or doesn't name exactly the ids of its bundle's tables and resources. It never gives a
    report or a map.
+7. Giving a feature a name that no other feature has changes no team's share, growth or verdict.
 
 ## Other rules
-- When bytes don't divide evenly, the odd ones go to the features that come first by name.
+- Wherever teams, features and paths are put in order, their names compare byte by byte, and
+  `(unowned)` counts as a team of that name.
+- `map` lists the lines of one byte range by team, then by feature, and then by path.
 - A feature's share is divided in the same way among its own resources, in order of path. So a rename
   can move a byte between two of them, which shows as `sharing`.
 - Where several removed resources have a new one's content, it's matched to one of the same feature
   if possible, or else of the same team. Among those, the same last name counts for most, then a path
-  that differs in just one name (the nearer its end the better), and then being first by feature and
-  path.
+  that differs in just one name (the nearer its end the better), and then being first by team,
+  feature and path.
 - Where several new resources have a removed one's content, the same order picks the one that was
   renamed, and the others are added.
 - A feature with no resources in the new release isn't in the table of savings.

@@ -29,17 +29,22 @@ The sample's begins like this. [Here is all of it.](test/sample-report.txt)
     From build 4100 to build 4101: +100,086 bytes
 
     Team             Old      New    Growth  Budget  Verdict
-    media         32,542  257,255  +224,713  50,000  OVER by 174,713
+    media         32,542  257,254  +224,712  50,000  OVER by 174,712
     devtools     108,775  114,457    +5,682  10,000  ok
     translation       72      107       +35   1,000  ok
     security      53,264   53,264         0   5,000  ok
-    desktop      243,645  111,201  -132,444  20,000  ok
+    desktop      243,645  111,202  -132,443  20,000  ok
     (overhead)       318    2,418    +2,100
     Total        438,616  538,702  +100,086
 
 A resource uses its 12-byte entry, and its payload or string with that one's 4-byte size. An alias
 also uses the entry that it points at. Bytes that several features use are divided equally among
 them. *Overhead* is the header, the padding, the tables' own entries, and whatever no resource uses.
+
+Bytes that don't divide evenly go, one each, to the features that come first by their team's name, and
+within a team by their own. So renaming a feature can only move a byte within its team, where it shows
+as `sharing`. But renaming a team, or handing a feature to another team, can still move odd bytes
+between teams, up to one for each feature that uses a shared payload, string or entry.
 
 Resources are matched by path, and those that are left over by identical content. So a rename isn't
 seen if its old path is used again. Rename `tabs/a` to `tabs/b` and `tabs/b` to `tabs/c`, and the
@@ -95,9 +100,10 @@ The proofs stop before the text. The whole report and the whole map are tested a
 (src/model.tests), on generated releases that have any alignment, repeated and unused contents, and
 changing owners. That also tests the causes other than "added", and the parts of the overhead.
 
-These are only tested too: that a bundle is refused exactly if it breaks the format, that really
-removing a feature frees what was promised, and that a sample appears whole or not at all. A bundle
-has no checksum, so damage that keeps to the format, such as a changed byte in a payload, isn't noticed.
+These are only tested too: that renaming a feature changes no team's share, growth or verdict, that a
+bundle is refused exactly if it breaks the format, that really removing a feature frees what was
+promised, and that a sample appears whole or not at all. A bundle has no checksum, so damage that keeps
+to the format, such as a changed byte in a payload, isn't noticed.
 
 Positions in lists, and sums that might overflow, are checked as the program runs. No proof rules out
 a crash.

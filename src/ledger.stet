@@ -98,7 +98,7 @@ spec fn paid_by(feature: Str, payments: [Payment], resources: [Resource]) -> Int
 // Splits a part among the features that use it, and then each feature's share among its resources.
 fn divide(part: bundle.Part, users: [Size], resources: [Resource]) -> PaidPart {
   proved require every user in users { user < resources.size }
-  proved require is_in_feature_order(users, resources)
+  proved require are_features_together(users, resources)
 
   claim result.payments.sum(payment => payment.bytes) + result.overhead() == part.size
   claim result.kind == part.kind and result.size == part.size

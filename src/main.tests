@@ -155,9 +155,9 @@ test "the changes that --top leaves out still count" with scenarios {
   with_tool(() => {
     _ = run_command("sample demo")
     expected = """
-      media: +224,713
+      media: +224,712
         +120,016  added  media/captions/model.bin (120,000 bytes)
-        +104,697  other  4 changes that --all would list
+        +104,696  other  4 changes that --all would list
       """
     expect run_command("compare demo/old demo/new --top 1").stdout.contains(expected)
     expect run_command("compare demo/old demo/new --top 1 --all").stdout.bytes == sample_report

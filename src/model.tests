@@ -13,12 +13,12 @@ fn feature_of(plan: Plan, path: Str) -> Text {
 
 fn team_of(plan: Plan, feature: Str) -> Text { plan.teams.get(feature) else "(unowned)" }
 
-// These are in order of feature and then of path, which is how ties are settled.
+// These are in order of team, then of feature and then of path, which is how ties are settled.
 fn resource_paths(plan: Plan) -> List<Text> {
   plan.entries
     .filter(entry => entry.body != :nested_table)
     .map(entry => copy entry.path)
-    .sorted_by(path => (feature_of(plan, path), copy path))
+    .sorted_by(path => (team_of(plan, feature_of(plan, path)), feature_of(plan, path), copy path))
 }
 
 // Returns the entry that holds a resource's content, which is its own unless it's an alias.
@@ -69,7 +69,8 @@ fn dealt_to(name: Str, names: [Text], bytes: Int) -> Int {
 }
 
 fn features_reading(plan: Plan, stretch: Stretch) -> List<Text> {
-  Set.of(stretch.readers.map(path => feature_of(plan, path))).keys().sorted()
+  features = Set.of(stretch.readers.map(path => feature_of(plan, path))).keys()
+  features.sorted_by(feature => (team_of(plan, feature), copy feature))
 }
 
 // What one of a stretch's readers pays for it.

@@ -18,16 +18,29 @@ pub spec fn needs(resource: Resource, position: Int) -> Bool {
 }
 
 pub type Named {
-  pub readonly resources: List<Resource>,  // By feature, and then by path.
+  pub readonly resources: List<Resource>,  // By team, then by feature, and then by path.
   pub readonly stale_paths: List<Text>,  // These are in the ownership list, but not in the bundle.
 }
-  claim is_sorted_by_feature(@resources)
+  claim is_sorted_by_owner(@resources) and has_one_team_per_feature(@resources)
   claim @resources.all_distinct(resource => resource.path)
 
-pub spec fn is_sorted_by_feature(resources: [Resource]) -> Bool {
+// True if `a` comes first by its team's name, or within one team by its feature's.
+pub spec fn comes_before(a: Owner, b: Owner) -> Bool {
+  a.team < b.team or (a.team == b.team and a.feature < b.feature)
+}
+
+spec fn is_sorted_by_owner(resources: [Resource]) -> Bool {
   every later in 0..resources.size {
     every earlier in 0..later {
-      resources[earlier].owner.feature <= resources[later].owner.feature
+      not comes_before(resources[later].owner, resources[earlier].owner)
+    }
+  }
+}
+
+spec fn has_one_team_per_feature(resources: [Resource]) -> Bool {
+  every a in resources {
+    every b in resources {
+      if a.owner.feature == b.owner.feature { a.owner.team == b.owner.team }
     }
   }
 }
@@ -58,12 +71,14 @@ type Namer {
   tables: List<Place> = [],
   paths: Set<Text> = Set(),
 }
+  claim every place in @tables { @owners.agrees_with(place.owner) }
 
 fn Namer.place(edit self, id: u32, parent: Size?) -> Place {
   claim if succeeds {
     @names.by_id.has(id) and not (old @paths).has(result.path) and @paths.has(result.path)
   }
 
+  claim if succeeds { @owners.agrees_with(result.owner) }
   claim every path in old @paths { @paths.has(path) }
 
   name = @names.by_id.get(id) else fail Mismatch.unnamed(id)
@@ -125,6 +140,7 @@ pub fn name_resources(packed: Bundle, name_list: Names, owner_list: Owners) -> N
   for index, stored in packed.resources {
     invariant resources.all_distinct(resource => resource.path)
     invariant every resource in resources { namer.paths.has(resource.path) }
+    invariant every resource in resources { owner_list.agrees_with(resource.owner) }
     invariant resources.map(resource => (resource.content, resource.parts))
       == packed.resources[..index].map(each => (each.content, each.parts))
 
@@ -134,7 +150,9 @@ pub fn name_resources(packed: Bundle, name_list: Names, owner_list: Owners) -> N
 
   if lowest_extra_id(packed, name_list) is some(id) { fail Mismatch.extra(id) }
 
-  resources.sort_by(resource => (resource.owner.feature[..], resource.path[..]))
+  // Odd bytes are handed out in this order. Teams come first, so that a feature's name can only
+  // move a byte within its own team.
+  resources.sort_by(each => (each.owner.team[..], each.owner.feature[..], each.path[..]))
   stale_paths = owner_list.features.keys().filter(path => not namer.paths.has(path))
   Named { resources, stale_paths }
 }

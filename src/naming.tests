@@ -20,10 +20,10 @@ test "the longest listed path decides the owner" {
 
   expect named.resources.map(each => "{each.owner.team} {each.owner.feature} {each.path}") == [
     "(unowned) (unowned) uix",
-    "b audio ui/tabs/mute",
     "a shell ui/menu/new",
     "a shell ui/tabs2",
     "a tabs ui/tabs/close",
+    "b audio ui/tabs/mute",
   ]
   expect named.stale_paths.is_empty()
 }

@@ -13,8 +13,14 @@ pub type Owners {
   pub readonly teams: Map<Text, Label> = Map(),     // By feature.
   pub readonly features: Map<Text, Label> = Map(),  // By path.
 }
+  claim not @teams.has(unowned)
 
 pub fn nobody() -> Owner { Owner { team: unowned, feature: unowned } }
+
+// True if the owner's team is the one that has its feature.
+pub spec fn Owners.agrees_with(self, owner: Owner) -> Bool {
+  owner.team == (@teams.get(owner.feature) else unowned)
+}
 
 // Returns the owner that's listed for exactly this path.
 pub fn Owners.listed_owner(self, path: Str) -> Owner? {
@@ -34,6 +40,8 @@ fn Owners.add_team(edit self, number: Int, team: Str, digits: Str) {
 fn parse_budget(digits: Str) -> Budget? { Budget.of(try digits.to_int()) }
 
 fn Owners.add_feature(edit self, number: Int, owner: Owner, paths: [Str]) {
+  proved require owner.feature != unowned
+
   if not @budgets.has(owner.team) {
     fail BadLine { number, message: "team {owner.team} hasn't been declared" }
   }

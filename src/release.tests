@@ -4,7 +4,7 @@ import ./comparison { Comparison }
 import ./fixtures { files_of }
 import ./packer { Body, Draft }
 
-// These are in order of name, which is how odd bytes are handed out.
+// These are in order of team and then of name, which is how odd bytes are handed out.
 table Feature | label: Str  | team: Str {
   stray       | "(unowned)" | "(unowned)"
   menu        | "menu"      | "desktop"

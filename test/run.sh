@@ -23,7 +23,7 @@ expect_exit 3 "$PROGRAM" sample demo
 expect_text err 'it already exists'
 
 expect_exit 1 "$PROGRAM" compare demo/old demo/new
-expect_text out 'OVER by 174,713'
+expect_text out 'OVER by 174,712'
 expect_exit 0 "$PROGRAM" compare demo/new demo/new
 expect_text out 'From build 4101 to build 4101: 0 bytes'
 

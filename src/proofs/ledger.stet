@@ -12,10 +12,15 @@ spec fn are_users_of(part: Int, users: [Size], resources: [Resource]) -> Bool {
     }
 }
 
-spec fn is_in_feature_order(users: [Size], resources: [Resource]) -> Bool {
+// True if no other feature's user comes between two of one feature's.
+spec fn are_features_together(users: [Size], resources: [Resource]) -> Bool {
   every later in 0..users.size {
-    every earlier in 0..later {
-      feature_at(resources, users[earlier]) <= feature_at(resources, users[later])
+    every between in 0..later {
+      every earlier in 0..between {
+        if feature_at(resources, users[earlier]) == feature_at(resources, users[later]) {
+          feature_at(resources, users[between]) == feature_at(resources, users[later])
+        }
+      }
     }
   }
 }
@@ -39,7 +44,7 @@ spec fn are_features_of(runs: [[Size]], users: [Size], resources: [Resource]) ->
 
 // Sorting puts a feature's users next to each other, so cutting them into runs finds the features.
 proof fn runs_are_features(users: [Size], resources: [Resource]) {
-  require is_in_feature_order(users, resources)
+  require are_features_together(users, resources)
   decreases users.size
 
   claim are_features_of(users.chunks_by(user => feature_at(resources, user)), users, resources)
