@@ -72,8 +72,9 @@ budgets is only tested, and contents are compared by their size and SHA-256.
 - In each release, the teams' shares plus overhead are exactly the file's size. So their changes add
   up to its exact growth.
 - The features that use some bytes pay for all of them, in shares that differ by at most one byte,
-  and nobody else pays. Bytes are overhead only if no resource uses them. Who gets the odd bytes, and
-  how a feature's share is divided among its own resources, are only tested.
+  and nobody else pays. Bytes are overhead only if no resource uses them. The odd bytes go to the
+  features that come first by team and then by name. How a feature's share is divided among its own
+  resources is only tested.
 - A team's Old and New are what its own resources pay, and its budget is the listed one, or 0. A
   feature's Share is what its own resources pay.
 - The budget check passes exactly when no team grew by more than its budget. That the command gives

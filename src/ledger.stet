@@ -2,7 +2,7 @@
 part proofs/ledger
 
 import ./bundle { Bundle, Content, Kind }
-import ./naming { Named, Resource, needs }
+import ./naming { Named, Resource, comes_before, needs }
 import ./owners { Owner }
 
 // What one resource pays for one part. `payer` is the resource's position.
@@ -75,9 +75,14 @@ fn split(bytes: Size, count: Size) -> List<Size> {
     every b in result { a <= b + 1 }
   }
 
+  claim every later in 0..count {
+    every earlier in 0..later { result[earlier] >= result[later] }
+  }
+
   var shares = List<Size>()
   for index in 0..count {
     invariant shares.sum() == index * (bytes / count) + min(index, bytes % count)
+    invariant every at, share in shares { share == bytes / count + Int(at < bytes % count) }
 
     shares.push(bytes / count + if index < bytes % count { 1 } else { 0 })
   }
@@ -113,9 +118,17 @@ fn divide(part: bundle.Part, users: [Size], resources: [Resource]) -> PaidPart {
     }
   }
 
+  // The odd bytes go to the features of the first users.
+  claim every later in 0..users.size {
+    every earlier in 0..later {
+      paid_by(feature_at(resources, users[earlier]), result.payments, resources)
+        >= paid_by(feature_at(resources, users[later]), result.payments, resources)
+    }
+  }
+
   features = users.chunks_by(user => resources[user].owner.feature[..])
   prove features == users.chunks_by(user => feature_at(resources, user))
-  prove are_features_of(features, users, resources) by { runs_are_features(users, resources) }
+  proof runs_are_features(users, resources)
   var payments = List<Payment>()
   if not features.is_empty() {
     feature_shares = split(part.size, features.size)
@@ -207,11 +220,27 @@ pub spec fn is_fair(part: PaidPart, position: Int, resources: [Resource]) -> Boo
     }
 }
 
+// True if no feature pays more for the part at this position than one that comes before it.
+pub spec fn has_odd_bytes_first(part: PaidPart, position: Int, resources: [Resource]) -> Bool {
+  every a in resources {
+    every b in resources {
+      if needs(a, position) and needs(b, position) and comes_before(a.owner, b.owner) {
+        paid_by(a.owner.feature, part.payments, resources)
+          >= paid_by(b.owner.feature, part.payments, resources)
+      }
+    }
+  }
+}
+
 pub fn Ledger.new(packed: Bundle, named: Named) -> Ledger {
   claim result.size == packed.size and result.parts.size == packed.parts.size
   claim are_accounts_of(result.accounts, named.resources)
   claim every position, part in result.parts {
     part.size == packed.parts[position].size and is_fair(part, position, named.resources)
+  }
+
+  claim every position, part in result.parts {
+    has_odd_bytes_first(part, position, named.resources)
   }
 
   resources = named.resources
@@ -231,6 +260,7 @@ pub fn Ledger.new(packed: Bundle, named: Named) -> Ledger {
 
     paid = divide(part, users[position], resources)
     prove is_fair(paid, position, resources)
+    prove has_odd_bytes_first(paid, position, resources)
     charge(edit accounts, paid)
     parts.push(paid)
   }

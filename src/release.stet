@@ -28,7 +28,9 @@ spec fn is_accounted_for(loaded: Release, packed: Bundle, resources: [Resource])
   ledger.are_accounts_of(loaded.ledger.accounts, resources)
     and loaded.ledger.parts.size == packed.parts.size
     and (every position, part in loaded.ledger.parts {
-      part.size == packed.parts[position].size and ledger.is_fair(part, position, resources)
+      part.size == packed.parts[position].size
+        and ledger.is_fair(part, position, resources)
+        and ledger.has_odd_bytes_first(part, position, resources)
     })
     and every feature: Text {
       (loaded.savings.get(feature) else 0)

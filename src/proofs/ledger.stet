@@ -42,12 +42,31 @@ spec fn are_features_of(runs: [[Size]], users: [Size], resources: [Resource]) ->
     }
 }
 
+// True if no user's run comes ahead of an earlier user's.
+spec fn are_runs_in_order(runs: [[Size]], users: [Size], resources: [Resource]) -> Bool {
+  every later in 0..users.size {
+    every earlier in 0..later {
+      every at, run in runs {
+        every ahead in runs[..at] {
+          not (is_run_of(users[earlier], run, resources)
+            and is_run_of(users[later], ahead, resources))
+        }
+      }
+    }
+  }
+}
+
+spec fn is_run_of(user: Int, run: [Size], resources: [Resource]) -> Bool {
+  run.size > 0 and feature_at(resources, run[0]) == feature_at(resources, user)
+}
+
 // Sorting puts a feature's users next to each other, so cutting them into runs finds the features.
 proof fn runs_are_features(users: [Size], resources: [Resource]) {
   require are_features_together(users, resources)
   decreases users.size
 
   claim are_features_of(users.chunks_by(user => feature_at(resources, user)), users, resources)
+  claim are_runs_in_order(users.chunks_by(user => feature_at(resources, user)), users, resources)
 
   if users.size > 0 {
     runs = users.chunks_by(user => feature_at(resources, user))
