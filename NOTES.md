@@ -1,30 +1,7 @@
 # Notes
 
 ## Open questions
-SPEC.md is a short brief, so these were decided without the owner.
-
-- **Is a budget a limit on growth or on size?** On growth: the bytes that a team may add between the
-  two releases. The new release's ownership list gives it.
-- **Who are a shared payload's "users"?** Features. Each pays an equal share, however many of its
-  resources point at the payload. So a team with two such features pays two shares.
-- **What about a resource that's renamed and edited in the same release?** Nothing ties its two
-  versions together, so it shows as one removal and one addition. The teams' totals are the same
-  either way.
-- **Do bytes that a team didn't add count against its budget?** Yes. Its growth is the whole change in
-  its share, including resources that it took over and payloads that others stopped sharing. The
-  report names those causes. Renaming a team hands all of its resources over to the new name.
-- **What about a resource that nobody owns?** It's charged to a team called `(unowned)`, whose
-  budget is 0, so that leaving a resource off the list can't get growth past the budgets.
-- **Should a bundle have a checksum?** It has none, so rule 6 can only mean damage that breaks
-  FORMAT.md. A changed byte inside a payload makes another valid bundle, and shows as an edit.
-- **Should a payload's padding count as its own?** It's overhead, so it's in no budget and no saving.
-  That matters with a large alignment: at 4,096, a feature with three 1-byte payloads is said to save
-  51 bytes, and with their padding it would be 12,324.
-- **Should storing the same content twice be a cause of its own?** It shows as `sharing`. So if a build
-  stops pooling a payload, the report has the right bytes but doesn't say that there's a second copy.
-- **May a release's files be links to somewhere outside its folder?** No, they're refused, so that a
-  downloaded release can't make the command read other files. That also stops two releases from linking
-  to one ownership list.
+None.
 
 ## Rules that must always hold
 1. The teams' shares plus overhead add up to the file's exact size.
@@ -42,6 +19,12 @@ SPEC.md is a short brief, so these were decided without the owner.
 7. Giving a feature a name that no other feature has changes no team's share, growth or verdict.
 
 ## Other rules
+- A team's growth, which its budget limits, is the whole change in its share. That includes resources
+  that it took over and payloads that others stopped sharing. The new release's ownership list gives
+  the budget. Renaming a team hands all of its resources over to the new name.
+- A resource that nobody owns is charged to a team called `(unowned)`, whose budget is 0.
+- A feature pays one share of some bytes, however many of its resources use them. So a team with two
+  such features pays two shares.
 - Wherever teams, features and paths are put in order, their names compare byte by byte, and
   `(unowned)` counts as a team of that name.
 - `map` lists the lines of one byte range by team, then by feature, and then by path.
@@ -53,6 +36,8 @@ SPEC.md is a short brief, so these were decided without the owner.
   feature and path.
 - Where several new resources have a removed one's content, the same order picks the one that was
   renamed, and the others are added.
+- A resource that's renamed and edited at once shows as one removal and one addition.
+- A second stored copy of some content shows as `sharing`.
 - A feature with no resources in the new release isn't in the table of savings.
 - A resource that moves between two features of one team isn't listed for that alone.
 - A team may grow by exactly its budget. One that the new list doesn't declare has a budget of 0.
@@ -62,5 +47,6 @@ SPEC.md is a short brief, so these were decided without the owner.
 - A name list with ids that aren't in its bundle is refused with `id N isn't in the bundle`, for the
   lowest of them. Any other fault in either release is reported instead. If both lists have such ids,
   the old release's is reported.
+- A release's file that's a link to somewhere outside its folder is refused.
 - `sample` refuses a folder that already has anything in it, or whose parent is missing. It also
   refuses `.`, even if that's empty.
