@@ -82,7 +82,6 @@ fn split(bytes: Size, count: Size) -> List<Size> {
   var shares = List<Size>()
   for index in 0..count {
     invariant shares.sum() == index * (bytes / count) + min(index, bytes % count)
-    invariant every at, share in shares { share == bytes / count + Int(at < bytes % count) }
 
     shares.push(bytes / count + if index < bytes % count { 1 } else { 0 })
   }

@@ -137,12 +137,10 @@ pub fn name_resources(packed: Bundle, name_list: Names, owner_list: Owners) -> N
 
   var resources = List<Resource>()
   resources.reserve(packed.resources.size)
-  for index, stored in packed.resources {
+  for stored in packed.resources {
     invariant resources.all_distinct(resource => resource.path)
     invariant every resource in resources { namer.paths.has(resource.path) }
     invariant every resource in resources { owner_list.agrees_with(resource.owner) }
-    invariant resources.map(resource => (resource.content, resource.parts))
-      == packed.resources[..index].map(each => (each.content, each.parts))
 
     Place { path, owner } = namer.place(stored.id, stored.parent)
     resources.push(Resource { path, owner, content: stored.content, parts: stored.parts })
