@@ -28,8 +28,8 @@ None.
 - Wherever teams, features and paths are put in order, their names compare byte by byte, and
   `(unowned)` counts as a team of that name.
 - `map` lists the lines of one byte range by team, then by feature, and then by path.
-- A feature's share is divided in the same way among its own resources, in order of path. So a rename
-  can move a byte between two of them, which shows as `sharing`.
+- A feature's share is divided equally among its own resources, and the odd bytes go to those that come
+  first by path. So a rename can move a byte between two of them, which shows as `sharing`.
 - Where several removed resources have a new one's content, it's matched to one of the same feature
   if possible, or else of the same team. Among those, the same last name counts for most, then a path
   that differs in just one name (the nearer its end the better), and then being first by team,

@@ -44,7 +44,7 @@ them. *Overhead* is the header, the padding, the tables' own entries, and whatev
 Bytes that don't divide evenly go, one each, to the features that come first by their team's name, and
 within a team by their own. So renaming a feature can only move a byte within its team, where it shows
 as `sharing`. But renaming a team, or handing a feature to another team, can still move odd bytes
-between teams, up to one for each feature that uses a shared payload, string or entry.
+between teams. Over thousands of shared strings, that can be enough to break a budget.
 
 Resources are matched by path, and those that are left over by identical content. So a rename isn't
 seen if its old path is used again. Rename `tabs/a` to `tabs/b` and `tabs/b` to `tabs/c`, and the
