@@ -1,12 +1,15 @@
 # Notes
 
 ## Open questions
-None.
+- Should `bill` see a rename whose old path is used again? It has to match resources as `compare` does,
+  and also never bill one that keeps its content, whatever happens to its path. If `a` becomes `b` and
+  `b` becomes `c`, the matching finds `a` removed, `b` edited and `c` added. For now the matching decides
+  what "keeps its content" means, so all three are billed or credited.
 
 ## Rules that must always hold
 1. The teams' shares plus overhead add up to the file's exact size.
 2. The teams' changes plus the change in overhead add up to the file's exact growth, and the reasons
-   given for a team add up to that team's growth.
+   that `compare` gives for a team add up to that team's growth.
 3. A resource that was only renumbered never counts as new. Nor does one that was only renamed, unless
    the new release uses its old path for another resource, because paths are matched first, or has a
    new copy of it that's as good a match, by the order below.
@@ -16,12 +19,17 @@ None.
 6. A damaged bundle is refused and never guessed at. So is a name list that has another build's
    number, or doesn't name exactly the ids of its bundle's tables and resources. It never gives a
    report or a map.
-7. Giving a feature a name that no other feature has changes no team's share, growth or verdict.
+7. In `compare`, giving a feature a name that no other feature has changes no team's share, growth or
+   verdict.
+8. The teams' bills plus `(overhead)`'s add up to the file's exact growth, and a team's lines add up to
+   its bill.
+9. A resource that keeps its content is never billed or credited, whatever happens to its id, path,
+   owner or sharers, unless its copy was split or merged with another.
 
 ## Other rules
-- A team's growth, which its budget limits, is the whole change in its share. That includes resources
-  that it took over and payloads that others stopped sharing. The new release's ownership list gives
-  the budget. Renaming a team hands all of its resources over to the new name.
+- A team's growth, which its budget limits in `compare`, is the whole change in its share. That includes
+  resources that it took over and payloads that others stopped sharing. The new release's ownership
+  list gives the budget. Renaming a team hands all of its resources over to the new name.
 - A resource that nobody owns is charged to a team called `(unowned)`, whose budget is 0.
 - A feature pays one share of some bytes, however many of its resources use them. So a team with two
   such features pays two shares.
@@ -37,11 +45,21 @@ None.
 - Where several new resources have a removed one's content, the same order picks the one that was
   renamed, and the others are added.
 - A resource that's renamed and edited at once shows as one removal and one addition.
-- A second stored copy of some content shows as `sharing`.
+- In `compare`, a second stored copy of some content shows as `sharing`.
 - A feature with no resources in the new release isn't in the table of savings.
 - A resource that moves between two features of one team isn't listed for that alone.
-- A team may grow by exactly its budget. One that the new list doesn't declare has a budget of 0.
-  Overhead has no budget.
+- A team may grow by exactly its budget, or be billed exactly that. One that the new list doesn't
+  declare has a budget of 0. Overhead has no budget unless `bill --overhead` gives it one, and may be
+  billed exactly that too.
+- `bill` pairs copies by taking NEW's resources in order of path. Where one's match has the same
+  content, their two copies are paired, unless either already is. Nothing else pairs copies.
+- An unpaired copy and its padding are divided as one amount, with the owners of its own release.
+- A matched resource's bill, less its credit, goes to its team in NEW, as an added one's bill does. A
+  removed resource's credit goes to the team that NEW's ownership list gives its feature, even on a
+  line with no paths, or to its old team if that feature isn't listed. So renaming a feature can change
+  a bill.
+- A bill has `compare`'s teams, with the highest bill first and then by name. A resource whose net
+  amount is 0 has no line, and a team with no lines has no section.
 - A path in the ownership list that isn't in the bundle gets a warning, and doesn't change the exit
   code.
 - A name list with ids that aren't in its bundle is refused with `id N isn't in the bundle`, for the
