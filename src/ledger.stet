@@ -24,6 +24,8 @@ pub type Ledger {
   pub readonly size: Size,
   pub readonly parts: List<PaidPart>,
   pub readonly accounts: List<Account>,  // One for each resource, in the same order.
+  // For each resource, its payload's or string's place in `parts`.
+  pub readonly copies: List<Size>,
 }
   claim @accounts.sum(account => account.share) + overhead_in(@parts) == @size
   claim @accounts.all_distinct(account => account.path)
@@ -89,21 +91,24 @@ fn split(bytes: Size, count: Size) -> List<Size> {
   shares
 }
 
-spec fn feature_at(resources: [Resource], position: Int) -> Str {
-  resource = resources.get(position) else return ""
-  resource.owner.feature
+spec fn owners_of(accounts: [Account]) -> [Owner] { accounts.map(account => account.owner) }
+
+spec fn feature_at(owner_list: [Owner], position: Int) -> Str {
+  owner = owner_list.get(position) else return ""
+  owner.feature
 }
 
 // What a feature pays, through all of its resources.
-spec fn paid_by(feature: Str, payments: [Payment], resources: [Resource]) -> Int {
-  payments.sum(each => if feature_at(resources, each.payer) == feature { each.bytes } else { 0 })
+spec fn paid_by(feature: Str, payments: [Payment], owner_list: [Owner]) -> Int {
+  payments.sum(each => if feature_at(owner_list, each.payer) == feature { each.bytes } else { 0 })
 }
 
 // Splits a part among the features that use it, and then each feature's share among its resources.
-fn divide(part: bundle.Part, users: [Size], resources: [Resource]) -> PaidPart {
-  proved require every user in users { user < resources.size }
-  proved require are_features_together(users, resources)
+fn divide(part: bundle.Part, users: [Size], accounts: [Account]) -> PaidPart {
+  proved require every user in users { user < accounts.size }
+  proved require are_features_together(users, owners_of(accounts))
 
+  spec owner_list = owners_of(accounts)
   claim result.payments.sum(payment => payment.bytes) + result.overhead() == part.size
   claim result.kind == part.kind and result.size == part.size
   claim result.payments.is_empty() == users.is_empty()
@@ -112,39 +117,39 @@ fn divide(part: bundle.Part, users: [Size], resources: [Resource]) -> PaidPart {
   claim every payment in result.payments { users.has(payment.payer) }
   claim every a in users {
     every b in users {
-      paid_by(feature_at(resources, a), result.payments, resources)
-        <= paid_by(feature_at(resources, b), result.payments, resources) + 1
+      paid_by(feature_at(owner_list, a), result.payments, owner_list)
+        <= paid_by(feature_at(owner_list, b), result.payments, owner_list) + 1
     }
   }
 
   // The odd bytes go to the features of the first users.
   claim every later in 0..users.size {
     every earlier in 0..later {
-      paid_by(feature_at(resources, users[earlier]), result.payments, resources)
-        >= paid_by(feature_at(resources, users[later]), result.payments, resources)
+      paid_by(feature_at(owner_list, users[earlier]), result.payments, owner_list)
+        >= paid_by(feature_at(owner_list, users[later]), result.payments, owner_list)
     }
   }
 
-  features = users.chunks_by(user => resources[user].owner.feature[..])
-  prove features == users.chunks_by(user => feature_at(resources, user))
-  proof runs_are_features(users, resources)
+  features = users.chunks_by(user => accounts[user].owner.feature[..])
+  prove features == users.chunks_by(user => feature_at(owner_list, user))
+  proof runs_are_features(users, owner_list)
   var payments = List<Payment>()
   if not features.is_empty() {
     feature_shares = split(part.size, features.size)
     for index, payers in features {
       invariant every at, run in features {
-        paid_by(feature_at(resources, run[0]), payments, resources)
+        paid_by(feature_at(owner_list, run[0]), payments, owner_list)
           == if at < index { feature_shares[at] } else { 0 }
       }
 
       own = divide_evenly(feature_shares[index], payers)
       prove every payment in own {
-        feature_at(resources, payment.payer) == feature_at(resources, payers[0])
+        feature_at(owner_list, payment.payer) == feature_at(owner_list, payers[0])
       }
 
       prove every run in features {
-        paid_by(feature_at(resources, run[0]), own, resources)
-          == if feature_at(resources, run[0]) == feature_at(resources, payers[0]) {
+        paid_by(feature_at(owner_list, run[0]), own, owner_list)
+          == if feature_at(owner_list, run[0]) == feature_at(owner_list, payers[0]) {
             feature_shares[index]
           } else {
             0
@@ -201,6 +206,7 @@ fn users_of_parts(part_count: Size, resources: [Resource]) -> List<List<Size>> {
 // that differ by at most a byte, and no other resource pays. It's overhead only if nothing needs
 // it.
 pub spec fn is_fair(part: PaidPart, position: Int, resources: [Resource]) -> Bool {
+  owner_list = resources.map(resource => resource.owner)
   (every payment in part.payments {
     payment.payer < resources.size and needs(resources[payment.payer], position)
   })
@@ -212,8 +218,8 @@ pub spec fn is_fair(part: PaidPart, position: Int, resources: [Resource]) -> Boo
     and every a in resources {
       every b in resources {
         if needs(a, position) and needs(b, position) {
-          paid_by(a.owner.feature, part.payments, resources)
-            <= paid_by(b.owner.feature, part.payments, resources) + 1
+          paid_by(a.owner.feature, part.payments, owner_list)
+            <= paid_by(b.owner.feature, part.payments, owner_list) + 1
         }
       }
     }
@@ -221,11 +227,12 @@ pub spec fn is_fair(part: PaidPart, position: Int, resources: [Resource]) -> Boo
 
 // True if no feature pays more for the part at this position than one that comes before it.
 pub spec fn has_odd_bytes_first(part: PaidPart, position: Int, resources: [Resource]) -> Bool {
+  owner_list = resources.map(resource => resource.owner)
   every a in resources {
     every b in resources {
       if needs(a, position) and needs(b, position) and comes_before(a.owner, b.owner) {
-        paid_by(a.owner.feature, part.payments, resources)
-          >= paid_by(b.owner.feature, part.payments, resources)
+        paid_by(a.owner.feature, part.payments, owner_list)
+          >= paid_by(b.owner.feature, part.payments, owner_list)
       }
     }
   }
@@ -257,14 +264,15 @@ pub fn Ledger.new(packed: Bundle, named: Named) -> Ledger {
     invariant accounts.sum(account => account.share) + overhead_in(parts)
       == packed.parts[..position].sum(each => each.size)
 
-    paid = divide(part, users[position], resources)
+    paid = divide(part, users[position], accounts)
     prove is_fair(paid, position, resources)
     prove has_odd_bytes_first(paid, position, resources)
     charge(edit accounts, paid)
     parts.push(paid)
   }
 
-  Ledger { size: packed.size, parts, accounts }
+  copies = resources.map(resource => resource.parts.last() else panic("a resource has a content"))
+  Ledger { size: packed.size, parts, accounts, copies }
 }
 
 fn charge(edit accounts: List<Account>, part: PaidPart) {
@@ -284,4 +292,39 @@ fn charge(edit accounts: List<Account>, part: PaidPart) {
     account.share += payment.bytes
     if part.kind is :payload | :string { account.feature_count = part.feature_count }
   }
+}
+
+// The part at this position and any padding after it, as one amount.
+fn Ledger.padded(self, position: Size) -> bundle.Part {
+  part = @parts[position]
+  padding = if @parts.get(position + 1) is some(next) and next.kind == :padding {
+    next.size
+  } else {
+    0
+  }
+
+  bundle.Part { kind: part.kind, size: part.size + padding }
+}
+
+// The bytes of some copies, and what each resource pays for them.
+pub data CopyCosts { total: Int, shares: List<Int> }
+
+// Divides each copy that isn't free among its users. `is_free` has a flag for each part.
+pub fn Ledger.divide_copies(self, is_free: [Bool]) -> CopyCosts {
+  var users = List.filled(@parts.size, List<Size>())
+  for user, position in @copies {
+    if not is_free[position] { users[position].push(user) }
+  }
+
+  var total = 0, shares = List.filled(@accounts.size, 0)
+  for position, payers in users {
+    if payers.is_empty() { continue }
+    part = @padded(position)
+    total += part.size
+    for payment in divide(part, payers, @accounts).payments {
+      shares[payment.payer] += payment.bytes
+    }
+  }
+
+  CopyCosts { total, shares }
 }
