@@ -7,7 +7,7 @@ import ./ledger { Account }
 pub type Fate = removed(Account) | added(Account) | kept(before: Account, after: Account)
 
 // For each new account, the position of the old one that it continues, if any.
-type Partners = List<Size?>
+pub type Partners = List<Size?>
 
 fn partners_by_path(before: [Account], after: [Account]) -> Partners {
   proved require has_unique_paths(before) and has_unique_paths(after)
@@ -125,7 +125,7 @@ fn add_renames(edit partners: Partners, before: [Account], after: [Account], lik
 }
 
 // Several resources may have the same content, so the likeliest pairs are made first.
-fn find_partners(before: [Account], after: [Account]) -> Partners {
+pub fn find_partners(before: [Account], after: [Account]) -> Partners {
   proved require has_unique_paths(before) and has_unique_paths(after)
 
   claim is_pairing(result, before, after)
