@@ -3,6 +3,7 @@ import sha256
 
 pub const magic = "RSB1"
 pub const max_table_depth = 64
+pub const entry_size = 12
 
 // An entry's tag is the position of its case here.
 pub type Tag = nested_table | payload | string | alias
@@ -105,7 +106,7 @@ fn Reader.next_entry(edit self, parent: Size?) -> Entry {
   offset = @offset
   tag = Tag.all.get(@peek(4)) else fail Damage { offset, problem: :bad_tag }
   entry = Entry { id: @peek(0), tag, value: @peek(8), parent, part: @parts.size, offset }
-  _ = @next_part(if tag == :nested_table { :table_entry } else { :entry }, 12)
+  _ = @next_part(if tag == :nested_table { :table_entry } else { :entry }, entry_size)
   entry
 }
 

@@ -26,7 +26,7 @@ pub fn Comparison.is_within_budgets(self) -> Bool {
   @teams.all((_, team) => team.excess() == 0)
 }
 
-type Teams = Map<Text, Team>
+pub type Teams = Map<Text, Team>
 
 fn team_named(edit teams: Teams, name: Str) -> edit Team { teams.get_or_insert(name, Team {}) }
 
@@ -63,7 +63,7 @@ spec fn are_figures_right(
   }
 }
 
-fn add_up_shares(before: [Account], after: [Account], budgets: Map<Text, Budget>) -> Teams {
+pub fn add_up_shares(before: [Account], after: [Account], budgets: Map<Text, Budget>) -> Teams {
   claim total_before(result) == before.sum(account => account.share)
   claim total_after(result) == after.sum(account => account.share)
   claim are_figures_right(result, before, after, budgets)
