@@ -3,6 +3,7 @@ import cli
 import file_trees
 import io
 import system
+import ./billing
 import ./byte_map
 import ./comparison
 import ./release { Release }
@@ -14,6 +15,7 @@ import ./sample
 type Command =
   | sample(folder: cli.File, SampleOptions)  // create a folder with two releases, old and new
   | compare(old_release: cli.File, new_release: cli.File, CompareOptions)  // explain the growth
+  | bill(old_release: cli.File, new_release: cli.File, BillOptions)  // bill for what came or went
   | map(release: cli.File)  // list every byte of a release, and who pays for it
 
 data SampleOptions {
@@ -26,7 +28,13 @@ data CompareOptions {
   all: Bool,       // list every change
 }
 
+data BillOptions {
+  top: Size = 10,  // list each team's N largest changes
+  all: Bool,       // list every change
+}
+
 Command is cli.Cli
+BillOptions is cli.Cli { top as "--top N" }
 CompareOptions is cli.Cli { top as "--top N" }
 SampleOptions is cli.Cli { seed as "--seed N", extra as "--extra N" }
 
@@ -70,19 +78,32 @@ fn print_map(folder: cli.File) -> u8 {
   0
 }
 
-// Returns 1 if a team is over its budget.
-fn print_comparison(old_folder: cli.File, new_folder: cli.File, options: CompareOptions) -> u8 {
+fn load_both(old_folder: cli.File, new_folder: cli.File) -> (Release, Release) {
   before = load(old_folder) catch :extra_id(message) {
     // Any other fault is reported first, even if it's in the new release.
     _ = load(new_folder) catch :extra_id(_) {}
     fail Failure.extra_id(message)
   }
 
-  after = load(new_folder)
+  (before, load(new_folder))
+}
+
+// Returns 1 if a team is over its budget.
+fn print_comparison(old_folder: cli.File, new_folder: cli.File, options: CompareOptions) -> u8 {
+  (before, after) = load_both(old_folder, new_folder)
   compared = comparison.compare(before.ledger, after.ledger, after.owners.budgets)
   top = if options.all { Size.largest() } else { options.top }
   print(add => add(report.render(before, after, compared, top)))
   if compared.is_within_budgets() { 0 } else { 1 }
+}
+
+// Returns 1 if a row is over its budget.
+fn print_bill(old_folder: cli.File, new_folder: cli.File, options: BillOptions) -> u8 {
+  (before, after) = load_both(old_folder, new_folder)
+  bill = billing.bill(before.ledger, after.ledger, after.owners)
+  top = if options.all { Size.largest() } else { options.top }
+  print(add => add(report.render_bill(before, after, bill, top)))
+  if bill.is_within_budgets() { 0 } else { 1 }
 }
 
 // The folder appears whole or not at all, and never replaces one that has files in it.
@@ -118,6 +139,7 @@ fn run(command: Command) -> u8 {
   match command {
     :sample(folder, options) => create_sample(folder, options)
     :compare(before, after, options) => print_comparison(before, after, options)
+    :bill(before, after, options) => print_bill(before, after, options)
     :map(folder) => print_map(folder)
   }
 }

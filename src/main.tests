@@ -272,10 +272,12 @@ test "a name list is refused for the lowest id that its bundle doesn't have" wit
   with_tool(() => {
     write_release("old", release_named_by(7, right_names))
     write_release("new", release_named_by(8, "100 pause\n1 tabs\n3 strip.js\n2 play\n40 stop\n"))
-    expect run_command("compare old new") == refusal("new/names.txt: id 40 isn't in the bundle")
+    for command in ["compare old new", "bill old new"] {
+      expect run_command(command) == refusal("new/names.txt: id 40 isn't in the bundle")
+    }
 
     write_release("old", release_named_by(7, right_names + "0 gone\n"))
-    expect run_command(each("map old", "compare old new"))
+    expect run_command(each("map old", "compare old new", "bill old new"))
       == refusal("old/names.txt: id 0 isn't in the bundle")
   })
 }
@@ -294,6 +296,7 @@ test "an extra id doesn't hide another fault, even in the other release" with sc
 
     for folders in ["{bad} good", "{bad} extra", "extra {bad}"] {
       expect run_command("compare {folders}") == refusal(message)
+      expect run_command("bill {folders}") == refusal(message)
     }
   })
 }
@@ -341,7 +344,7 @@ test "only a list of exactly the bundle's ids gives a report or a map" (
   with_tool(() => {
     write_release("good", plan.files())
     write_release("r", release.Files { ..plan.files(), names })
-    for command in ["map r", "compare good r", "compare r good"] {
+    for command in ["map r", "compare good r", "compare r good", "bill good r", "bill r good"] {
       outcome = run_command(command)
       is_refused = not unnamed.is_empty() or not extra.is_empty()
       expect (outcome.exit_code == 2) == is_refused and outcome.stdout.is_empty() == is_refused
@@ -514,5 +517,262 @@ test "a feature's new name changes no team's share, growth or verdict" (
       expect verdicts(before, with_feature_renamed(after, feature, name)) == expected
       expect verdicts(with_feature_renamed(before, feature, name), after) == expected
     }
+  })
+}
+
+fn expect_bill(before: release.Files, after: release.Files, exit_code: u8, expected: Str) {
+  write_release("old", before)
+  write_release("new", after)
+  expect run_command("bill old new") == CommandResult { exit_code, stdout: expected + "\n" }
+}
+
+test "a team isn't billed when another stops sharing its font" with scenarios {
+  owners =
+    "team desktop 100\nteam media 100\nfeature tabs desktop tabs\nfeature player media player"
+  entries: List<(Str, plans.Body)> = [
+    ("tabs", :nested_table),
+    ("tabs/sans.woff", :payload(0)),
+    ("player", :nested_table),
+    ("player/title", :string(0)),
+    ("player/sans.woff", :alias("tabs/sans.woff")),
+  ]
+  before = plans.spelled_out(1, entries, owners, ["F".repeat(1024)], ["Play"])
+  after = plans.spelled_out(2, entries[..4], owners, ["F".repeat(1024)], ["Play"])
+  expected = """
+    From build 1 to build 2: -12 bytes
+
+    Team        Growth  Billed  Budget  Verdict
+    desktop       +520       0     100  ok
+    media         -532     -12     100  ok
+    (overhead)       0       0
+    Total          -12     -12
+
+    media: -12
+      -12  removed  player/sans.woff
+    """
+  with_tool(() => expect_bill(before, after, 0, expected))
+}
+
+test "a handover costs nothing, and a feature's changes go to its new team" with scenarios {
+  before = plans.spelled_out(
+    1,
+    [
+      ("pdf", :nested_table),
+      ("pdf/viewer.js", :payload(0)),
+      ("pdf/help.html", :payload(1)),
+      ("tabs", :nested_table),
+      ("tabs/strip.js", :payload(2)),
+      ("coupons.js", :payload(3)),
+    ],
+    """
+      team desktop 0
+      team media 0
+      feature pdf desktop pdf
+      feature tabs desktop tabs
+      feature coupons desktop coupons.js
+      """,
+    ["v".repeat(512), "h".repeat(100), "s".repeat(300), "c".repeat(60)],
+  )
+
+  after = plans.spelled_out(
+    2,
+    [
+      ("pdf", :nested_table),
+      ("pdf/viewer.js", :payload(0)),
+      ("tabs", :nested_table),
+      ("tabs/bar.js", :payload(1)),
+    ],
+    "team shell 0\nteam media 0\nfeature pdf media pdf\nfeature tabs shell tabs",
+    ["w".repeat(626), "s".repeat(300)],
+  )
+
+  expected = """
+    From build 1 to build 2: -78 bytes
+
+    Team        Growth  Billed  Budget  Verdict
+    shell         +316       0       0  ok
+    media         +642      -2       0  ok
+    desktop     -1,036     -76       0  ok
+    (overhead)       0       0
+    Total          -78     -78
+
+    media: -2
+      -116  removed  pdf/help.html
+      +114  edited   pdf/viewer.js
+
+    desktop: -76
+      -76  removed  coupons.js
+    """
+  with_tool(() => expect_bill(before, after, 0, expected))
+}
+
+test "a new copy's users are billed for its padding too" with scenarios {
+  owners = """
+    team desktop 115
+    team media 100
+    feature tabs desktop tabs
+    feature settings desktop settings
+    feature player media player
+    """
+  before = plans.spelled_out(
+    1,
+    [
+      ("tabs", :nested_table),
+      ("tabs/strip.js", :payload(0)),
+      ("settings", :nested_table),
+      ("player", :nested_table),
+    ],
+    owners,
+    ["s".repeat(10)],
+    alignment: 64,
+  )
+
+  after = plans.spelled_out(
+    2,
+    [
+      ("tabs", :nested_table),
+      ("tabs/strip.js", :payload(0)),
+      ("tabs/pin.svg", :payload(1)),
+      ("settings", :nested_table),
+      ("settings/pin.svg", :alias("tabs/pin.svg")),
+      ("player", :nested_table),
+      ("player/pin.svg", :payload(1)),
+      ("player/tack.svg", :payload(1)),
+      ("player/dot.svg", :payload(2)),
+      ("hello", :string(0)),
+    ],
+    owners,
+    ["t".repeat(20), "p", "q"],
+    ["Hi"],
+    alignment: 64,
+  )
+
+  expected = """
+    From build 1 to build 2: +206 bytes
+
+    Team        Growth  Billed  Budget  Verdict
+    media          +42    +121     100  OVER by 21
+    desktop        +38     +67     115  ok
+    (unowned)      +18     +18       0  OVER by 18
+    (overhead)    +108       0
+    Total         +206    +206
+
+    media: +121
+      +76  added  player/dot.svg
+      +23  added  player/pin.svg
+      +22  added  player/tack.svg
+
+    desktop: +67
+      +34  added  settings/pin.svg
+      +33  added  tabs/pin.svg
+
+    (unowned): +18
+      +18  added  hello
+    """
+  with_tool(() => expect_bill(before, after, 1, expected))
+}
+
+test "the paths decide who pays for a split, and who's credited for a merge" with scenarios {
+  owners = """
+    team desktop 50
+    team media 50
+    team security 0
+    feature tabs desktop tabs
+    feature player media player
+    feature keys security keys
+    """
+  (font, logo, lock) = ("b".repeat(100), "l".repeat(20), "a".repeat(40))
+  before = plans.spelled_out(
+    1,
+    [
+      ("tabs", :nested_table),
+      ("tabs/font", :payload(0)),
+      ("tabs/logo", :payload(1)),
+      ("player", :nested_table),
+      ("player/font", :payload(0)),
+      ("player/logo", :payload(2)),
+      ("keys", :nested_table),
+      ("keys/lock", :payload(3)),
+    ],
+    owners,
+    [font, logo, logo, lock],
+  )
+
+  after = plans.spelled_out(
+    2,
+    [
+      ("tabs", :nested_table),
+      ("tabs/font", :payload(1)),
+      ("tabs/logo", :payload(3)),
+      ("player", :nested_table),
+      ("player/font", :payload(2)),
+      ("player/logo", :payload(3)),
+      ("player/badge", :payload(0)),
+      ("keys", :nested_table),
+      ("keys/lock", :payload(4)),
+    ],
+    owners,
+    [lock, font, font, logo, lock],
+  )
+
+  expected = """
+    From build 1 to build 2: +136 bytes
+
+    Team        Growth  Billed  Budget  Verdict
+    desktop        +40     +80      50  OVER by 30
+    media          +96     +56      50  OVER by 6
+    security         0       0       0  ok
+    (overhead)       0       0
+    Total         +136    +136
+
+    desktop: +80
+      +104  copies  tabs/font
+       -24  copies  tabs/logo
+
+    media: +56
+      +56  added  player/badge
+    """
+  with_tool(() => expect_bill(before, after, 1, expected))
+}
+
+test "the sample's bill is the same whatever its ids" with scenarios {
+  expected = """
+    From build 4100 to build 4101: +100,086 bytes
+
+    Team           Growth    Billed  Budget  Verdict
+    media        +224,712  +120,069  50,000  OVER by 70,069
+    devtools       +5,682    +5,690  10,000  ok
+    translation       +35       +35   1,000  ok
+    security            0         0   5,000  ok
+    desktop      -132,443   -27,784  20,000  ok
+    (overhead)     +2,100    +2,076
+    Total        +100,086  +100,086
+
+    media: +120,069
+      +120,028  added  media/captions/model.bin
+           +29  added  media/captions/title
+           +12  added  media/captions/sans.woff
+
+    devtools: +5,690
+      +5,696  edited  inspector/console.js
+          -6  edited  inspector/title
+
+    translation: +35
+      +23  added  locales/fr/cancel
+      +12  added  locales/fr/ok
+
+    desktop: -27,784
+      -26,524  removed  coupons/finder.js
+       -1,248  edited   ui/tabs/strip.js
+          -12  removed  coupons/tag.svg
+    """
+  with_tool(() => {
+    _ = run_command("sample demo")
+    expect run_command(each("bill demo/old demo/new --all", "bill demo/old demo/new --top 1 --all"))
+      == CommandResult { exit_code: 1, stdout: expected + "\n" }
+
+    _ = run_command("sample other --seed 5")
+    expect run_command("bill other/old other/new").stdout.cut('\n').1
+      == (expected + "\n").cut('\n').1
   })
 }

@@ -162,17 +162,18 @@ pub fn Plan.files(self) -> Files {
   Files { bundle: @bundle_bytes(), names, owners }
 }
 
-// Writes a release that a test spells out. It has no padding, and its ids count up from 1.
+// Writes a release that a test spells out. Its ids count up from 1.
 pub fn spelled_out(
   build: u32,
   entries: [(Str, Body)],
   owners: Str,
   payloads: [Text] = [],
   strings: [Text] = [],
+  alignment: u32 = 1,
 ) -> Files {
   plan = Plan {
     build,
-    alignment: 1,
+    alignment,
     payloads,
     strings,
     entries: List.filled_by(entries.size, at => {

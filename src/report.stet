@@ -1,16 +1,26 @@
-// Lays out a comparison for people to read.
+// Lays out a comparison or a bill for people to read.
 import unicode
+import ./billing { Bill }
 import ./bundle { Kind }
 import ./changes { Cause, Change }
 import ./comparison { Comparison, Team }
 import ./ledger { Account }
-import ./owners { Owner }
+import ./owners { Budget, Owner }
 import ./release { Release }
 
 type Row = List<Text>
 
 fn signed(bytes: Int) -> Text {
   if bytes > 0 { "+{bytes.with_commas()}" } else { bytes.with_commas() }
+}
+
+fn headline(before: Release, after: Release) -> Text {
+  growth = after.ledger.size - before.ledger.size
+  "From build {before.build} to build {after.build}: {signed(growth)} bytes\n"
+}
+
+fn budget_cells(budget: Budget, excess: Int) -> Row {
+  [budget.with_commas(), if excess == 0 { "ok" } else { "OVER by {excess.with_commas()}" }]
 }
 
 fn growth_row(label: Str, before: Int, after: Int) -> Row {
@@ -20,8 +30,7 @@ fn growth_row(label: Str, before: Int, after: Int) -> Row {
 fn team_table(before: Release, after: Release, teams: [(Text, Team)]) -> Text {
   var rows: List<Row> = [["Team", "Old", "New", "Growth", "Budget", "Verdict"]]
   for (name, team) in teams {
-    verdict = if team.excess() == 0 { "ok" } else { "OVER by {team.excess().with_commas()}" }
-    rows.push(growth_row(name, team.before, team.after) + [team.budget.with_commas(), verdict])
+    rows.push(growth_row(name, team.before, team.after) + budget_cells(team.budget, team.excess()))
   }
 
   rows.push(growth_row("(overhead)", before.ledger.overhead(), after.ledger.overhead()))
@@ -61,7 +70,8 @@ fn change_rows(all: [Change], top: Size) -> List<Row> {
   shown = sorted.first_items(top)
   var rows = List<Row>()
   for change in shown {
-    rows.push(["", signed(change.bytes), change.cause.label, "{change.path} ({change.detail})"])
+    detail = if change.detail.is_empty() { "" } else { " ({change.detail})" }
+    rows.push(["", signed(change.bytes), change.cause.label, change.path + detail])
   }
 
   rest = sorted[shown.size..]
@@ -145,9 +155,8 @@ pub fn render(before: Release, after: Release, compared: Comparison, top: Size) 
   var teams = compared.teams.map((name, team) => (copy name, copy team))
   teams.sort_by(((name, team)) => (-team.growth(), name[..]))
 
-  growth = after.ledger.size - before.ledger.size
   var blocks: List<Text> = [
-    "From build {before.build} to build {after.build}: {signed(growth)} bytes\n",
+    headline(before, after),
     team_table(before, after, teams),
     cause_table(before, after, compared),
   ]
@@ -162,5 +171,34 @@ pub fn render(before: Release, after: Release, compared: Comparison, top: Size) 
   }
 
   blocks.push(savings_table(after))
+  blocks.join("\n")
+}
+
+fn bill_table(before: Release, after: Release, bill: Bill, teams: [(Text, billing.Team)]) -> Text {
+  var rows: List<Row> = [["Team", "Growth", "Billed", "Budget", "Verdict"]]
+  for (name, team) in teams {
+    row: Row = [name, signed(team.growth), signed(team.billed)]
+    rows.push(row + budget_cells(team.budget, billing.excess(team.billed, team.budget)))
+  }
+
+  overhead_growth = after.ledger.overhead() - before.ledger.overhead()
+  rows.push(["(overhead)", signed(overhead_growth), signed(bill.overhead)])
+
+  total = teams.sum(((_, team)) => team.billed) + bill.overhead
+  rows.push(["Total", signed(after.ledger.size - before.ledger.size), signed(total)])
+  unicode.format_table(rows, [:left, :right, :right, :right, :left])
+}
+
+// `top` is how many lines to list for each team.
+pub fn render_bill(before: Release, after: Release, bill: Bill, top: Size) -> Text {
+  var teams = bill.teams.map((name, team) => (copy name, copy team))
+  teams.sort_by(((name, team)) => (-team.billed, name[..]))
+
+  var blocks: List<Text> = [headline(before, after), bill_table(before, after, bill, teams)]
+  for (name, team) in teams {
+    if team.lines.is_empty() { continue }
+    blocks.push(section(name, team.billed, change_rows(team.lines, top)))
+  }
+
   blocks.join("\n")
 }
