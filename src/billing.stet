@@ -12,6 +12,7 @@ pub data Team { growth: Int, budget: Budget, billed: Int = 0, lines: List<Change
 pub data Bill {
   teams: Map<Text, Team>,  // The same teams as in a comparison.
   overhead: Int,
+  overhead_budget: Budget?,
 }
 
 // Returns how far a bill is over its budget, or 0 if it isn't.
@@ -21,6 +22,7 @@ pub fn excess(billed: Int, budget: Budget) -> Int {
 
 pub fn Bill.is_within_budgets(self) -> Bool {
   @teams.all((_, team) => excess(team.billed, team.budget) == 0)
+    and (@overhead_budget is not some(budget) or excess(@overhead, budget) == 0)
 }
 
 fn add_line(edit lines: List<Change>, team: Str, cause: Cause, bytes: Int, path: Str) {
@@ -62,7 +64,7 @@ fn other_bytes(books: Ledger, unpaired_bytes: Int) -> Int {
   books.size - entry_size * books.accounts.size - unpaired_bytes
 }
 
-pub fn bill(before: Ledger, after: Ledger, new_owners: Owners) -> Bill {
+pub fn bill(before: Ledger, after: Ledger, new_owners: Owners, overhead_budget: Budget?) -> Bill {
   partners = matching.find_partners(before.accounts, after.accounts)
   paired = pairing.pair_copies(before, after, partners)
   gone = before.divide_copies(paired.before)
@@ -80,5 +82,6 @@ pub fn bill(before: Ledger, after: Ledger, new_owners: Owners) -> Bill {
     team.lines.push(line)
   }
 
-  Bill { teams, overhead: other_bytes(after, come.total) - other_bytes(before, gone.total) }
+  overhead = other_bytes(after, come.total) - other_bytes(before, gone.total)
+  Bill { teams, overhead, overhead_budget }
 }

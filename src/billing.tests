@@ -8,7 +8,7 @@ fn bill_for(
   new_owners: Str = fixtures.owner_list,
 ) -> Bill {
   current = Release.new(files_of(draft_of(after, 2), new_owners))
-  bill(ledger_of(draft_of(before, 1)), current.ledger, current.owners)
+  bill(ledger_of(draft_of(before, 1)), current.ledger, current.owners, none)
 }
 
 fn Bill.lines(self) -> List<Text> {

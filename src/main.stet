@@ -6,6 +6,7 @@ import system
 import ./billing
 import ./byte_map
 import ./comparison
+import ./owners { Budget }
 import ./release { Release }
 import ./report
 import ./sample
@@ -29,12 +30,13 @@ data CompareOptions {
 }
 
 data BillOptions {
-  top: Size = 10,  // list each team's N largest changes
-  all: Bool,       // list every change
+  top: Size = 10,     // list each team's N largest changes
+  all: Bool,          // list every change
+  overhead: Budget?,  // give the overhead a budget of N bytes
 }
 
 Command is cli.Cli
-BillOptions is cli.Cli { top as "--top N" }
+BillOptions is cli.Cli { top as "--top N", overhead as "--overhead N" }
 CompareOptions is cli.Cli { top as "--top N" }
 SampleOptions is cli.Cli { seed as "--seed N", extra as "--extra N" }
 
@@ -100,7 +102,7 @@ fn print_comparison(old_folder: cli.File, new_folder: cli.File, options: Compare
 // Returns 1 if a row is over its budget.
 fn print_bill(old_folder: cli.File, new_folder: cli.File, options: BillOptions) -> u8 {
   (before, after) = load_both(old_folder, new_folder)
-  bill = billing.bill(before.ledger, after.ledger, after.owners)
+  bill = billing.bill(before.ledger, after.ledger, after.owners, options.overhead)
   top = if options.all { Size.largest() } else { options.top }
   print(add => add(report.render_bill(before, after, bill, top)))
   if bill.is_within_budgets() { 0 } else { 1 }

@@ -776,3 +776,58 @@ test "the sample's bill is the same whatever its ids" with scenarios {
       == (expected + "\n").cut('\n').1
   })
 }
+
+// The alignment grows, and a payload that's no longer used is left in the bundle.
+fn write_releases_with_more_overhead() {
+  owners = "team media 0\nfeature player media player"
+  payloads: List<Text> = ["kkkkk", "g".repeat(100)]
+  kept: List<(Str, plans.Body)> = [
+    ("player", :nested_table),
+    ("player/icon", :payload(0)),
+    ("player/title", :string(0)),
+  ]
+  before = kept + [("player/intro", :payload(1))]
+  after = kept + [("player/stop", :string(1))]
+  write_release("old", plans.spelled_out(1, before, owners, payloads, ["Play"], 4))
+  write_release("new", plans.spelled_out(2, after, owners, payloads, ["Play all", "Stop"], 16))
+}
+
+test "--overhead gives the overhead a budget and a verdict" with scenarios {
+  expected = """
+    From build 1 to build 2: +32 bytes
+
+    Team        Growth  Billed  Budget  Verdict
+    media          -92     -92       0  ok
+    (overhead)    +124    +124     100  OVER by 24
+    Total          +32     +32
+
+    media: -92
+      -116  removed  player/intro
+       +24  other    2 changes that --all would list
+    """
+  with_tool(() => {
+    write_releases_with_more_overhead()
+    expect run_command("bill old new --top 1 --overhead 100")
+      == CommandResult { exit_code: 1, stdout: expected + "\n" }
+  })
+}
+
+test "the overhead may be billed exactly its budget, which is 0 or more" with scenarios {
+  (command, exit_code) = each(
+    ("bill old new", 0),
+    ("bill old new --overhead 124", 0),
+    ("bill old new --overhead 123", 1),
+    ("bill old new --overhead 0", 1),
+    ("bill old old --overhead 0", 0),
+    ("bill old new --overhead {Int.max_value()}", 0),
+    ("bill old new --overhead -1", 2),
+    ("bill old new --overhead many", 2),
+    ("compare old new --overhead 124", 2),
+  )
+
+  with_tool(() => {
+    write_releases_with_more_overhead()
+    outcome = run_command(command)
+    expect outcome.exit_code == exit_code and outcome.stdout.is_empty() == (exit_code == 2)
+  })
+}

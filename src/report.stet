@@ -182,7 +182,12 @@ fn bill_table(before: Release, after: Release, bill: Bill, teams: [(Text, billin
   }
 
   overhead_growth = after.ledger.overhead() - before.ledger.overhead()
-  rows.push(["(overhead)", signed(overhead_growth), signed(bill.overhead)])
+  var overhead: Row = ["(overhead)", signed(overhead_growth), signed(bill.overhead)]
+  if bill.overhead_budget is some(budget) {
+    overhead += budget_cells(budget, billing.excess(bill.overhead, budget))
+  }
+
+  rows.push(overhead)
 
   total = teams.sum(((_, team)) => team.billed) + bill.overhead
   rows.push(["Total", signed(after.ledger.size - before.ledger.size), signed(total)])
