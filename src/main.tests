@@ -1,4 +1,5 @@
 // These tests run the real main on a simulated machine.
+import random
 import server/scenarios {
   CommandResult, check_all_or_nothing, check_concurrent, read_file, run_command, start_command,
   write_file,
@@ -829,5 +830,77 @@ test "the overhead may be billed exactly its budget, which is 0 or more" with sc
     write_releases_with_more_overhead()
     outcome = run_command(command)
     expect outcome.exit_code == exit_code and outcome.stdout.is_empty() == (exit_code == 2)
+  })
+}
+
+fn expect_the_models_bill(before: plans.Plan, after: plans.Plan, top: Size, overhead: Int?) {
+  write_release("old", before.files())
+  write_release("new", after.files())
+  option = if overhead is some(budget) { " --overhead {budget}" } else { "" }
+  outcome = run_command("bill old new --top {top}{option}")
+  expected = model.bill(before, after, top, overhead)
+  expect tables_in(outcome.stdout) == expected
+  expect outcome.exit_code == if expected[1].any(row => row.contains(" OVER ")) { 1 } else { 0 }
+  expect outcome.stderr == model.warnings(before, "old") + model.warnings(after, "new")
+}
+
+test "bill prints what the model does" (first: u64, second: u64, top: u8, overhead: u8?)
+    with scenarios {
+  budget = overhead.map(bytes => Int(bytes))
+  with_tool(() => expect_the_models_bill(plans.draw(first), plans.draw(second), top, budget))
+}
+
+// Stores each payload and string twice, and points each resource at either copy.
+fn with_copies_dealt(plan: plans.Plan, seed: u64) -> plans.Plan {
+  var rng = random.new(seed), dealt = copy plan
+  dealt.payloads += plan.payloads
+  dealt.strings += plan.strings
+  for edit entry in dealt.entries {
+    if rng.below(2) == 0 { continue }
+    if entry.body is :payload(position) { entry.body = :payload(position + plan.payloads.size) }
+    if entry.body is :string(position) { entry.body = :string(position + plan.strings.size) }
+  }
+
+  dealt
+}
+
+test "bill follows splits and merges" (seed: u64, first: u64, second: u64) with scenarios {
+  before = with_copies_dealt(plans.draw(seed), first)
+  after = with_copies_dealt(plans.draw(seed), second)
+  with_tool(() => expect_the_models_bill(before, after, 100, none))
+}
+
+test "whoever stays is never billed, whatever their ids, owners, padding and sharers" (
+  first: u64,
+  second: u64,
+  leaving: u16,
+) with scenarios {
+  before = plans.draw(first)
+  other = plans.draw(second)
+  var after = plans.Plan {
+    ..other,
+    payloads: before.payloads,
+    strings: before.strings,
+    entries: [],
+  }
+
+  var gone = Set<Text>()
+  for at, entry in before.entries {
+    is_target = before.entries.any(each => each.body == :alias(entry.path))
+    if entry.body != :nested_table and not is_target and ((leaving >> at) & 1) == 1 {
+      _ = gone.add(entry.path)
+    } else {
+      after.entries.push(plans.Entry { ..entry, id: ~entry.id })
+    }
+  }
+
+  with_tool(() => {
+    write_release("old", before.files())
+    write_release("new", after.files())
+    for (folders, cause) in [("old new", "removed"), ("new old", "added")] {
+      sections = tables_in(run_command("bill {folders} --all").stdout)[2..]
+      lines = sections.flat_map(section => section[1..].map(line => copy (line.cut(' ').1 else "")))
+      expect lines.sorted() == gone.map(path => "{cause} {path}").sorted()
+    }
   })
 }

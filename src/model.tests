@@ -140,9 +140,11 @@ fn growth_line(label: Str, before: Int, after: Int) -> Text {
 
 fn size_of(plan: Plan) -> Int { stretches_of(plan).sum(stretch => stretch.size) }
 
-fn overhead_of(plan: Plan) -> Int {
-  stretches_of(plan).sum(stretch => if stretch.readers.is_empty() { stretch.size } else { 0 })
+fn unread_size(stretches: [Stretch]) -> Int {
+  stretches.sum(stretch => if stretch.readers.is_empty() { stretch.size } else { 0 })
 }
+
+fn overhead_of(plan: Plan) -> Int { unread_size(stretches_of(plan)) }
 
 data TeamRow { name: Text, before: Int, after: Int, budget: Int }
 
@@ -304,12 +306,13 @@ fn cause_table(before: Plan, after: Plan) -> List<Text> {
   ]
 }
 
-fn team_section(row: TeamRow, events: [Event], top: Size) -> List<Text> {
-  var lines: List<Text> = ["{row.name}: {signed(row.after - row.before)}"]
+fn team_section(name: Str, total: Int, events: [Event], top: Size) -> List<Text> {
+  var lines: List<Text> = ["{name}: {signed(total)}"]
   var left = events.sorted_by(event => (-event.bytes.abs(), copy event.path))
   while not left.is_empty() and lines.size <= top {
     event = left.remove(0)
-    lines.push("{signed(event.bytes)} {event.cause} {event.path} ({event.detail})")
+    line = "{signed(event.bytes)} {event.cause} {event.path}"
+    lines.push(if event.detail.is_empty() { line } else { "{line} ({event.detail})" })
   }
 
   if not left.is_empty() {
@@ -346,7 +349,8 @@ pub fn report(before: Plan, after: Plan, top: Size) -> List<List<Text>> {
   growth = signed(size_of(after) - size_of(before))
   all = histories(before, after)
   var sections = team_rows(before, after).map(row => {
-    team_section(row, all.flat_map(history => history.filter(each => each.team == row.name)), top)
+    events = all.flat_map(history => history.filter(each => each.team == row.name))
+    team_section(row.name, row.after - row.before, events, top)
   })
 
   sections.push(overhead_section(before, after))
@@ -371,4 +375,120 @@ test "the first hundred pairs of seeds have each cause, and each verdict" {
   }
 
   expect seen == Set.of(causes) and exit_codes.size == 2
+}
+
+// The rest is the model of `bill`. A copy is known by its position among the stretches, where it
+// comes before its readers' entries.
+fn copy_of(stretches: [Stretch], path: Str) -> Size {
+  stretches.find_where(stretch => stretch.readers.has(path)) else panic("a resource has a content")
+}
+
+// Each pair has an old copy and a new one.
+fn copy_pairs(before: Plan, after: Plan) -> List<(Size, Size)> {
+  news = holdings_of(after)
+  found = predecessors(holdings_of(before), news)
+  var pairs = List<(Size, Size)>()
+  for now in news.sorted_by(holding => copy holding.path) {
+    was = found.get(now.path) else continue
+    pair = (copy_of(stretches_of(before), was.path), copy_of(stretches_of(after), now.path))
+    if was.content == now.content and pairs.all(made => made.0 != pair.0 and made.1 != pair.1) {
+      pairs.push(pair)
+    }
+  }
+
+  pairs
+}
+
+// Moves each unpaired copy's padding into it, and empties the paired copies.
+fn billable_stretches(plan: Plan, paired: [Size]) -> List<Stretch> {
+  var stretches = stretches_of(plan)
+  for at in Set.of(resource_paths(plan).map(path => copy_of(stretches, path))).keys() {
+    if paired.has(at) {
+      stretches[at].size = 0
+    } else if stretches[at + 1].kind == "padding" {
+      stretches[at].size += stretches[at + 1].size
+      stretches[at + 1].size = 0
+    }
+  }
+
+  stretches
+}
+
+// Returns what each resource is billed or credited, unless that's 0, and the overhead's bill.
+fn billed_amounts(before: Plan, after: Plan) -> (List<Event>, Int) {
+  pairs = copy_pairs(before, after)
+  gone = billable_stretches(before, pairs.map(pair => pair.0))
+  come = billable_stretches(after, pairs.map(pair => pair.1))
+  olds = holdings_of(before)
+  news = holdings_of(after)
+  found = predecessors(olds, news)
+  var events = List<Event>()
+  for now in news {
+    charge = payment(after, come[copy_of(come, now.path)], now.path)
+    events.push(match found.get(now.path) {
+      none => now.event(12 + charge, "added", "")
+      some(was) => {
+        credit = payment(before, gone[copy_of(gone, was.path)], was.path)
+        now.event(charge - credit, if was.content == now.content { "copies" } else { "edited" }, "")
+      }
+    })
+  }
+
+  for was in olds.filter(each => not found.values().has(each)) {
+    credit = 12 + payment(before, gone[copy_of(gone, was.path)], was.path)
+
+    // A plan's list only has the features that own a path.
+    team = if after.features.values().has(was.feature) {
+      after.teams[was.feature]
+    } else {
+      was.team
+    }
+
+    events.push(Event { ..was.event(-credit, "removed", ""), team })
+  }
+
+  (events.filter(event => event.bytes != 0), unread_size(come) - unread_size(gone))
+}
+
+fn bill_line(name: Str, growth: Int, billed: Int, budget: Int?) -> Text {
+  line = "{name} {signed(growth)} {signed(billed)}"
+  limit = budget else return line
+  verdict = if billed > limit { "OVER by {(billed - limit).with_commas()}" } else { "ok" }
+  "{line} {limit.with_commas()} {verdict}"
+}
+
+// What `bill` prints, in the same form as `report`.
+pub fn bill(before: Plan, after: Plan, top: Size, overhead_budget: Int?) -> List<List<Text>> {
+  (events, overhead) = billed_amounts(before, after)
+  rows = team_rows(before, after)
+    .map(row => (copy row, events.filter(event => event.team == row.name)))
+    .sorted_by(((row, own)) => (-own.sum(event => event.bytes), copy row.name))
+
+  var lines: List<Text> = ["Team Growth Billed Budget Verdict"], sections = List<List<Text>>()
+  for (row, own) in rows {
+    billed = own.sum(event => event.bytes)
+    lines.push(bill_line(row.name, row.after - row.before, billed, row.budget))
+    if not own.is_empty() { sections.push(team_section(row.name, billed, own, top)) }
+  }
+
+  growth = size_of(after) - size_of(before)
+  overhead_growth = overhead_of(after) - overhead_of(before)
+  lines.push(bill_line("(overhead)", overhead_growth, overhead, overhead_budget))
+  lines.push(bill_line("Total", growth, growth, none))
+
+  headline = "From build {before.build} to build {after.build}: {signed(growth)} bytes"
+  tables: List<List<Text>> = [[headline], lines]
+  tables + sections
+}
+
+test "the first hundred pairs of seeds have bills with each cause, and splits and merges" {
+  events = List
+    .filled_by(100, seed => {
+      billed_amounts(plans.draw(u64(seed)), plans.draw(u64(seed + 1))).0
+    })
+    .flat_map(each => copy each)
+
+  expect Set.of(events.map(event => copy event.cause)).size == 4
+  expect events.any(event => event.cause == "copies" and event.bytes > 0)
+  expect events.any(event => event.cause == "copies" and event.bytes < 0)
 }
