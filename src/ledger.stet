@@ -29,6 +29,7 @@ pub type Ledger {
 }
   claim @accounts.sum(account => account.share) + overhead_in(@parts) == @size
   claim @accounts.all_distinct(account => account.path)
+  claim @copies.size == @accounts.size and are_grouped_by_feature(owners_of(@accounts))
 
   // An account's share is what that resource pays for the parts, and nothing else.
   claim every payer, account in @accounts { account.share == charged_to(payer, @parts) }
@@ -264,6 +265,7 @@ pub fn Ledger.new(packed: Bundle, named: Named) -> Ledger {
     invariant accounts.sum(account => account.share) + overhead_in(parts)
       == packed.parts[..position].sum(each => each.size)
 
+    prove owners_of(accounts) == resources.map(resource => resource.owner)
     paid = divide(part, users[position], accounts)
     prove is_fair(paid, position, resources)
     prove has_odd_bytes_first(paid, position, resources)
@@ -271,6 +273,7 @@ pub fn Ledger.new(packed: Bundle, named: Named) -> Ledger {
     parts.push(paid)
   }
 
+  prove owners_of(accounts) == resources.map(resource => resource.owner)
   copies = resources.map(resource => resource.parts.last() else panic("a resource has a content"))
   Ledger { size: packed.size, parts, accounts, copies }
 }
@@ -311,8 +314,22 @@ pub data CopyCosts { total: Int, shares: List<Int> }
 
 // Divides each copy that isn't free among its users. `is_free` has a flag for each part.
 pub fn Ledger.divide_copies(self, is_free: [Bool]) -> CopyCosts {
+  claim result.shares.size == @accounts.size and result.shares.sum() == result.total
+  claim every user, share in result.shares {
+    share >= 0 and if is_free.get(@copies[user]) == true { share == 0 }
+  }
+
   var users = List.filled(@parts.size, List<Size>())
   for user, position in @copies {
+    invariant every at, found in users {
+      every later, each in found {
+        each < user
+          and @copies[each] == at
+          and is_free.get(at) == false
+          and every earlier in 0..later { found[earlier] < each }
+      }
+    }
+
     if not is_free[position] { users[position].push(user) }
   }
 

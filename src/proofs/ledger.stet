@@ -25,6 +25,19 @@ spec fn are_features_together(users: [Size], owner_list: [Owner]) -> Bool {
   }
 }
 
+// The same, for all of a release's resources.
+spec fn are_grouped_by_feature(owner_list: [Owner]) -> Bool {
+  every later in 0..owner_list.size {
+    every between in 0..later {
+      every earlier in 0..between {
+        if owner_list[earlier].feature == owner_list[later].feature {
+          owner_list[between].feature == owner_list[later].feature
+        }
+      }
+    }
+  }
+}
+
 // Each run is the users in one feature, and no feature has two.
 spec fn are_features_of(runs: [[Size]], users: [Size], owner_list: [Owner]) -> Bool {
   (every run in runs {
