@@ -1,7 +1,9 @@
 // Bills each team for just the bytes that came or went between two releases.
-import ./bundle { entry_size }
+part proofs/billing
+
+import ./bundle { Content, entry_size }
 import ./changes { Cause, Change }
-import ./comparison
+import ./comparison { is_unlike_all, share_of }
 import ./ledger { Account, Ledger }
 import ./matching
 import ./owners { Budget, Owners }
@@ -9,24 +11,40 @@ import ./pairing
 
 pub data Team { growth: Int, budget: Budget, billed: Int = 0, lines: List<Change> = [] }
 
+pub type Teams = Map<Text, Team>
+
 pub data Bill {
-  teams: Map<Text, Team>,  // The same teams as in a comparison.
+  teams: Teams,  // The same teams as in a comparison.
   overhead: Int,
   overhead_budget: Budget?,
 }
 
 // Returns how far a bill is over its budget, or 0 if it isn't.
 pub fn excess(billed: Int, budget: Budget) -> Int {
+  claim result == max(billed - budget, 0)
+
   if billed > budget { billed - budget } else { 0 }
 }
 
 pub fn Bill.is_within_budgets(self) -> Bool {
+  claim result
+    == ((every _, team in @teams { team.billed <= team.budget })
+      and if @overhead_budget is some(limit) { @overhead <= limit })
+
   @teams.all((_, team) => excess(team.billed, team.budget) == 0)
     and (@overhead_budget is not some(budget) or excess(@overhead, budget) == 0)
 }
 
 fn add_line(edit lines: List<Change>, team: Str, cause: Cause, bytes: Int, path: Str) {
   if bytes != 0 { lines.push(Change { team, cause, bytes, path, detail: "" }) }
+}
+
+// True if the line bills the resource's own team for it as new, and for at least its entry.
+spec fn adds(now: Account, line: Change) -> Bool {
+  line.cause == :added
+    and line.path == now.path
+    and line.team == now.owner.team
+    and line.bytes >= 12
 }
 
 // `credits` has what each old resource pays for the unpaired copies, and `charges` each new one.
@@ -38,9 +56,50 @@ fn lines_for(
   charges: [Int],
   new_owners: Owners,
 ) -> List<Change> {
+  proved require matching.is_pairing(partners, before, after)
+  proved require credits.size == before.size and charges.size == after.size
+  proved require every charge in charges { charge >= 0 }
+
+  claim result.sum(line => line.bytes)
+    == charges.sum() - credits.sum() + entry_size * (after.size - before.size)
+
+  claim every line in result {
+    is_called_for(line, before, after, partners, credits, charges)
+  }
+
+  claim every index, now in after {
+    if partners[index] is none {
+      any line in result { adds(now, line) }
+    }
+  }
+
   var lines = List<Change>(), is_matched = List.filled(before.size, false)
+
+  // What each old resource would be credited if it were removed, or 0 once it's matched.
+  spec var left = credits.map(credit => entry_size + credit)
   for index, now in after {
+    invariant is_matched.size == before.size and left.size == before.size
+    invariant every at, flag in is_matched {
+      flag == matching.is_paired(at, partners[..index])
+        and left[at] == if flag { 0 } else { entry_size + credits[at] }
+    }
+
+    invariant lines.sum(line => line.bytes) - left.sum()
+      == charges[..index].sum() - credits.sum() + entry_size * (index - before.size)
+
+    invariant every line in lines {
+      is_called_for(line, before, after, partners, credits, charges)
+    }
+
+    invariant every at in 0..index {
+      if partners[at] is none {
+        any line in lines { adds(after[at], line) }
+      }
+    }
+
     if partners[index] is some(position) {
+      prove not is_matched[position]
+      spec left[position] = 0
       is_matched[position] = true
       cause: Cause = if before[position].content == now.content { :copies } else { :edited }
       add_line(edit lines, now.owner.team, cause, charges[index] - credits[position], now.path)
@@ -49,7 +108,16 @@ fn lines_for(
     }
   }
 
+  spec so_far = lines
   for position, was in before {
+    invariant lines.sum(line => line.bytes)
+      == so_far.sum(line => line.bytes) - left[..position].sum()
+    invariant every line in lines {
+      is_called_for(line, before, after, partners, credits, charges)
+    }
+
+    invariant every line in so_far { lines.has(line) }
+
     if is_matched[position] { continue }
     team = new_owners.teams.get(was.owner.feature) else was.owner.team
     add_line(edit lines, team, :removed, -(entry_size + credits[position]), was.path)
@@ -58,30 +126,127 @@ fn lines_for(
   lines
 }
 
+spec fn total_billed(teams: Teams) -> Int { teams.values().sum(team => team.billed) }
+
+spec fn are_bills_itemized(teams: Teams) -> Bool {
+  every _, team in teams { team.lines.sum(line => line.bytes) == team.billed }
+}
+
+// True if each team has the growth of its own resources, and the budget that's listed for it.
+spec fn are_figures_right(
+  teams: Teams,
+  before: [Account],
+  after: [Account],
+  budgets: Map<Text, Budget>,
+) -> Bool {
+  every name, team in teams {
+    team.growth == share_of(name, after) - share_of(name, before)
+      and team.budget == (budgets.get(name) else 0)
+  }
+}
+
+fn unbilled_teams(before: [Account], after: [Account], budgets: Map<Text, Budget>) -> Teams {
+  claim are_figures_right(result, before, after, budgets)
+  claim every _, team in result { team.billed == 0 and team.lines.is_empty() }
+
+  var teams = Teams()
+  for name, team in comparison.add_up_shares(before, after, budgets) {
+    invariant are_figures_right(teams, before, after, budgets)
+    invariant every _, each in teams { each.billed == 0 and each.lines.is_empty() }
+
+    teams[name] = Team { growth: team.growth(), budget: team.budget }
+  }
+
+  teams
+}
+
+fn file_lines(edit teams: Teams, lines: [Change]) {
+  proved require every _, team in teams { team.billed == 0 and team.lines.is_empty() }
+
+  claim total_billed(teams) == lines.sum(line => line.bytes) and are_bills_itemized(teams)
+  claim has_just(lines, teams, old teams)
+
+  for index, line in lines {
+    invariant total_billed(teams) == lines[..index].sum(each => each.bytes)
+    invariant are_bills_itemized(teams)
+    invariant has_just(lines[..index], teams, old teams)
+
+    edit team = teams[line.team]
+    team.billed += line.bytes
+    team.lines.push(line)
+  }
+}
+
 // All of a release but its resources' entries and its unpaired copies. What's paired is in both
 // releases, so only its padding can change.
 fn other_bytes(books: Ledger, unpaired_bytes: Int) -> Int {
   books.size - entry_size * books.accounts.size - unpaired_bytes
 }
 
+spec fn has_line(path: Str, teams: Teams) -> Bool {
+  any _, team in teams {
+    any line in team.lines { line.path == path }
+  }
+}
+
+// True if two resources have this content exactly when they use the same copy.
+spec fn is_stored_once(content: Content, books: Ledger) -> Bool {
+  every a, first in books.accounts {
+    every b, second in books.accounts {
+      if first.content == content {
+        (second.content == content) == (books.copies.get(a) == books.copies.get(b))
+      }
+    }
+  }
+}
+
 pub fn bill(before: Ledger, after: Ledger, new_owners: Owners, overhead_budget: Budget?) -> Bill {
+  // Rule 8.
+  claim total_billed(result.teams) + result.overhead == after.size - before.size
+  claim are_bills_itemized(result.teams)
+
+  // Rule 9.
+  claim if matching.find_partners(before.accounts, after.accounts) returns partners {
+    every was, old_account in before.accounts {
+      every now, new_account in after.accounts {
+        if pairing.keeps_copy(was, now, before, after, partners) {
+          not has_line(old_account.path, result.teams)
+            and not has_line(new_account.path, result.teams)
+        }
+      }
+    }
+  }
+
+  // Nobody pays for a resource that stays put, if neither release stores its content twice.
+  claim every was in before.accounts {
+    every now in after.accounts {
+      if was.path == now.path
+          and was.content == now.content
+          and is_stored_once(was.content, before)
+          and is_stored_once(now.content, after) {
+        not has_line(now.path, result.teams)
+      }
+    }
+  }
+
+  // What's really new never escapes its team's bill.
+  claim every now in after.accounts {
+    if is_unlike_all(now, before.accounts) {
+      result.teams.get(now.owner.team) is some(team) and any line in team.lines { adds(now, line) }
+    }
+  }
+
+  claim result.overhead_budget == overhead_budget
+  claim are_figures_right(result.teams, before.accounts, after.accounts, new_owners.budgets)
+
   partners = matching.find_partners(before.accounts, after.accounts)
   paired = pairing.pair_copies(before, after, partners)
   gone = before.divide_copies(paired.before)
   come = after.divide_copies(paired.after)
   lines = lines_for(before.accounts, after.accounts, partners, gone.shares, come.shares, new_owners)
 
-  var teams = Map<Text, Team>()
-  for name, team in comparison.add_up_shares(before.accounts, after.accounts, new_owners.budgets) {
-    teams[name] = Team { growth: team.growth(), budget: team.budget }
-  }
-
-  for line in take lines {
-    edit team = teams[line.team]
-    team.billed += line.bytes
-    team.lines.push(line)
-  }
-
+  var teams = unbilled_teams(before.accounts, after.accounts, new_owners.budgets)
+  file_lines(edit teams, lines)
   overhead = other_bytes(after, come.total) - other_bytes(before, gone.total)
   Bill { teams, overhead, overhead_budget }
 }

@@ -40,7 +40,7 @@ spec fn unexplained(teams: Teams, name: Str) -> Int {
 }
 
 // The shares of a team's own resources.
-spec fn share_of(name: Str, accounts: [Account]) -> Int {
+pub spec fn share_of(name: Str, accounts: [Account]) -> Int {
   accounts.sum(account => share_for(name, account))
 }
 
@@ -156,7 +156,7 @@ spec fn is_only_renumbered(path: Str, before: [Account], after: [Account]) -> Bo
   any now in after { now.path == path and before.has(now) }
 }
 
-spec fn is_unlike_all(now: Account, before: [Account]) -> Bool {
+pub spec fn is_unlike_all(now: Account, before: [Account]) -> Bool {
   every was in before { was.path != now.path and was.content != now.content }
 }
 

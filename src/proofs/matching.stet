@@ -2,7 +2,7 @@
 part of matching
 
 // True if equal paths are paired, any other pair has the same content, and nothing is paired twice.
-spec fn is_pairing(partners: [Size?], before: [Account], after: [Account]) -> Bool {
+pub spec fn is_pairing(partners: [Size?], before: [Account], after: [Account]) -> Bool {
   partners.size == after.size
     and (every index, now in after {
       every position, was in before {
@@ -21,7 +21,7 @@ spec fn is_pairing(partners: [Size?], before: [Account], after: [Account]) -> Bo
     }
 }
 
-spec fn is_paired(position: Int, partners: [Size?]) -> Bool {
+pub spec fn is_paired(position: Int, partners: [Size?]) -> Bool {
   any partner in partners { partner is some(each) and each == position }
 }
 

@@ -1,0 +1,37 @@
+// The terms that the proofs of rules 8 and 9 go through.
+part of billing
+
+// True if the line is for a new resource that's added or whose bill and credit differ, or for an
+// old one that has no match.
+spec fn is_called_for(
+  line: Change,
+  before: [Account],
+  after: [Account],
+  partners: [Size?],
+  credits: [Int],
+  charges: [Int],
+) -> Bool {
+  (any index, now in after {
+    line.path == now.path
+      and if partners.get(index) is some(some(position)) {
+        charges.get(index) != credits.get(position)
+      }
+  })
+    or any position, was in before {
+      line.path == was.path and not matching.is_paired(position, partners)
+    }
+}
+
+spec fn is_filed(line: Change, teams: Teams) -> Bool {
+  teams.get(line.team) is some(team) and team.lines.has(line)
+}
+
+// True if `teams` has the figures of `earlier`, and just these lines.
+spec fn has_just(lines: [Change], teams: Teams, earlier: Teams) -> Bool {
+  (every line in lines { is_filed(line, teams) }) and every name, team in teams {
+    earlier.get(name) is some(was)
+      and team.growth == was.growth
+      and team.budget == was.budget
+      and every line in team.lines { lines.has(line) }
+  }
+}
