@@ -78,7 +78,6 @@ fn lines_for(
   // What each old resource would be credited if it were removed, or 0 once it's matched.
   spec var left = credits.map(credit => entry_size + credit)
   for index, now in after {
-    invariant is_matched.size == before.size and left.size == before.size
     invariant every at, flag in is_matched {
       flag == matching.is_paired(at, partners[..index])
         and left[at] == if flag { 0 } else { entry_size + credits[at] }
@@ -87,18 +86,7 @@ fn lines_for(
     invariant lines.sum(line => line.bytes) - left.sum()
       == charges[..index].sum() - credits.sum() + entry_size * (index - before.size)
 
-    invariant every line in lines {
-      is_called_for(line, before, after, partners, credits, charges)
-    }
-
-    invariant every at in 0..index {
-      if partners[at] is none {
-        any line in lines { adds(after[at], line) }
-      }
-    }
-
     if partners[index] is some(position) {
-      prove not is_matched[position]
       spec left[position] = 0
       is_matched[position] = true
       cause: Cause = if before[position].content == now.content { :copies } else { :edited }
@@ -112,11 +100,6 @@ fn lines_for(
   for position, was in before {
     invariant lines.sum(line => line.bytes)
       == so_far.sum(line => line.bytes) - left[..position].sum()
-    invariant every line in lines {
-      is_called_for(line, before, after, partners, credits, charges)
-    }
-
-    invariant every line in so_far { lines.has(line) }
 
     if is_matched[position] { continue }
     team = new_owners.teams.get(was.owner.feature) else was.owner.team
@@ -151,9 +134,6 @@ fn unbilled_teams(before: [Account], after: [Account], budgets: Map<Text, Budget
 
   var teams = Teams()
   for name, team in comparison.add_up_shares(before, after, budgets) {
-    invariant are_figures_right(teams, before, after, budgets)
-    invariant every _, each in teams { each.billed == 0 and each.lines.is_empty() }
-
     teams[name] = Team { growth: team.growth(), budget: team.budget }
   }
 

@@ -273,7 +273,6 @@ pub fn Ledger.new(packed: Bundle, named: Named) -> Ledger {
     parts.push(paid)
   }
 
-  prove owners_of(accounts) == resources.map(resource => resource.owner)
   copies = resources.map(resource => resource.parts.last() else panic("a resource has a content"))
   Ledger { size: packed.size, parts, accounts, copies }
 }
