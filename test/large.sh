@@ -34,11 +34,15 @@ expect_equal "causes" "$(column_sum Cause -1)" "$growth"
 expect_equal "changes" "$(awk '/^ / { sum += $1 } END { printf "%d", sum }' report)" "$growth"
 
 # The indented lines add up to the heading above them.
-expect_equal "sections that don't add up" "$(awk '
-  /^[^ ]+: / { left = $2 }
-  /^ / { left -= $1 }
-  /^$/ && left != 0 { wrong++ }
-  END { print wrong + 0 }' report)" 0
+wrong_sections() {
+  awk '
+    /^[^ ]+: / { left = $2 }
+    /^ / { left -= $1 }
+    /^$/ && left != 0 { wrong++ }
+    END { print wrong + (left != 0) }' report
+}
+
+expect_equal "sections that don't add up" "$(wrong_sections)" 0
 
 # In the map, each part begins where the shares before it end.
 "$PROGRAM" map big/new > map
@@ -68,3 +72,26 @@ expect_equal "teams' shares" "$(awk '
   $1 == "Team" { inside = 1 }' report | sort)" "$(awk '
   { share[$2] += $3 }
   END { for (name in share) printf "%s %d\n", name, share[name] }' mapped_features | sort)"
+
+# Prints each row's name and column $1, from the table of teams.
+team_column() {
+  awk -v column="$1" '
+    $1 == "Total" { exit }
+    inside { print $1, $column }
+    $1 == "Team" { inside = 1 }' report | sort
+}
+
+compared_growth=$(team_column 4)
+
+code=0
+"$PROGRAM" bill big/old big/new --all > printed || code=$?
+expect_equal "bill's exit code" "$code" 1
+tr -d , < printed > report
+
+expect_equal "bill's growth" "$(team_column 2)" "$compared_growth"
+expect_equal "bills" "$(column_sum Team 3)" "$growth"
+expect_equal "bill's sections that don't add up" "$(wrong_sections)" 0
+expect_equal "bill's lines and overhead" "$(awk '
+  /^ / { sum += $1 }
+  $1 == "(overhead)" { sum += $3 }
+  END { printf "%d", sum }' report)" "$growth"

@@ -27,9 +27,15 @@ expect_text out 'OVER by 174,712'
 expect_exit 0 "$PROGRAM" compare demo/new demo/new
 expect_text out 'From build 4101 to build 4101: 0 bytes'
 
+expect_exit 1 "$PROGRAM" bill demo/old demo/new
+expect_text out 'OVER by 70,069'
+expect_exit 0 "$PROGRAM" bill demo/new demo/new --overhead 0
+
 # A report that's lost mustn't pass for a verdict on the budgets.
 if [ -w /dev/full ]; then
   expect_exit 3 sh -c '"$PROGRAM" compare demo/new demo/new > /dev/full'
+  expect_text err 'the output is incomplete'
+  expect_exit 3 sh -c '"$PROGRAM" bill demo/new demo/new > /dev/full'
   expect_text err 'the output is incomplete'
 fi
 
