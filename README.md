@@ -6,6 +6,7 @@ another.
     stet build                            # writes tmp/main
     tmp/main sample tmp/demo              # invents two releases
     tmp/main compare tmp/demo/old tmp/demo/new
+    tmp/main bill tmp/demo/old tmp/demo/new
     tmp/main map tmp/demo/new
 
 A release is a folder with a bundle (`bundle.rsb`), its name list (`names.txt`) and its ownership
@@ -18,9 +19,16 @@ the right number and exactly the right ids is believed, even if it was made for 
 - `compare OLD NEW` prints each team's growth against its budget, the causes, each team's 10 largest
   changes (or `--top N`, or `--all`), and what removing each feature from NEW would save. Two
   releases of a million resources each take about 7 seconds and 1.3 GB.
+- `bill OLD NEW` bills each team for just the bytes that came or went, and holds that against its
+  budget. It lists changes as `compare` does, and takes about as long. `--overhead N` gives the
+  overhead a budget too.
 - `map RELEASE` lists every byte range and who pays for it, as tab-separated values.
 
-It exits with 1 if a team is over its budget, 2 for a bad argument or input, and 3 if it can't write
+Use `bill` to gate a release: handovers cost nothing there, nor does being left alone with a shared
+font, and a new payload's padding counts. Use `compare` to see who holds the file's bytes, why each
+team's share moved, and what removing a feature would save.
+
+It exits with 1 if a row is over its budget, 2 for a bad argument or input, and 3 if it can't write
 its output. A closed pipe, as with `| head`, ends it with 141.
 
 ## Reading a report
@@ -64,6 +72,40 @@ that [NOTES.md](NOTES.md) gives. Equal content is all the evidence there is, so 
 What removing a feature *saves* is the bytes that it alone uses. Padding and emptied tables aren't
 counted, so the real saving may be larger.
 
+## Reading a bill
+The sample's begins like this. Growth is `compare`'s, and the verdict is on Billed.
+
+    From build 4100 to build 4101: +100,086 bytes
+
+    Team           Growth    Billed  Budget  Verdict
+    media        +224,712  +120,069  50,000  OVER by 70,069
+    devtools       +5,682    +5,690  10,000  ok
+    translation       +35       +35   1,000  ok
+    security            0         0   5,000  ok
+    desktop      -132,443   -27,784  20,000  ok
+    (overhead)     +2,100    +2,076
+    Total        +100,086  +100,086
+
+    media: +120,069
+      +120,028  added  media/captions/model.bin
+           +29  added  media/captions/title
+           +12  added  media/captions/sans.woff
+
+Resources are matched as in `compare`. An added one is billed 12 bytes for its entry, and a removed one
+is credited 12. A *copy* is a stored payload or string that some resource uses, with its size and its
+padding. A resource that keeps its content pairs its old copy with its new one, and paired copies cost
+no team anything. Each other copy is billed to its users in NEW, or credited to its users in OLD, and
+is divided like any shared bytes. The change in all other bytes, such as the padding of paired copies,
+is billed to `(overhead)`. [NOTES.md](NOTES.md) says which team gets each amount.
+
+A line's cause is `added`, `removed`, `edited`, or `copies` if the resource kept its content but its
+copy was split or merged with another. There are two limits:
+
+- When a shared copy is split in two, the bundles can't show who did it, so the paths decide who pays.
+  The resource that comes first by path keeps the old copy, and the other copy's users are billed.
+- An edited copy is a new copy, so those who still use it pay for all of it, even if others just left.
+  They're only credited their own share of the old one.
+
 ## What's proved, and what's only tested
 These are proved of the computed figures, for every run that gets as far as a result. They start from
 the resources as they were read. Finding which bytes a resource uses, its path, its owner and the
@@ -77,7 +119,7 @@ budgets is only tested, and contents are compared by their size and SHA-256.
   resources is only tested.
 - A team's Old and New are what its own resources pay, and its budget is the listed one, or 0. A
   feature's Share is what its own resources pay.
-- The budget check passes exactly when no team grew by more than its budget. That the command gives
+- `compare`'s budget check passes exactly when no team grew by more than its budget. That the command gives
   it the new release's budgets, and exits accordingly, is only tested.
 - The changes listed for a team add up to exactly that team's growth.
 - A resource is never listed as added if the old release had its path. Nor is it if renames can
@@ -97,14 +139,30 @@ budgets is only tested, and contents are compared by their size and SHA-256.
   standard output, are only tested.
 - Only `sample` writes files.
 
-The proofs stop before the text. The whole report and the whole map are tested against a slow model
+In that list, a listed change is one of `compare`'s. These are proved of `bill`:
+
+- The teams' bills plus the overhead's add up to the file's exact growth, and a team's lines add up to
+  its bill.
+- A resource whose match has the same content is never billed or credited, unless its copy was split
+  or merged with another. So one that keeps its path and content isn't, if neither release stores that
+  content twice.
+- A resource whose path and content are both new is billed to its own team as added, for at least its
+  entry. Beyond that, each line's amount, cause and team are only tested, as are which copies are paired
+  in a split or a merge, and which bytes are the overhead's.
+- A team's Growth is the change in what its own resources pay, and its budget is the one in the
+  ownership list, or 0.
+- The budget check passes exactly when no team is billed more than its budget, nor the overhead if it
+  has one. That the command gives it the new release's list and `--overhead`, and exits accordingly, is
+  only tested.
+
+The proofs stop before the text. The whole report, bill and map are tested against a slow model
 (src/model.tests), on generated releases that have any alignment, repeated and unused contents, and
 changing owners. That also tests the causes other than "added", and the parts of the overhead.
 
-These are only tested too: that renaming a feature changes no team's share, growth or verdict, that a
-bundle is refused exactly if it breaks the format, that really removing a feature frees what was
-promised, and that a sample appears whole or not at all. A bundle has no checksum, so damage that keeps
-to the format, such as a changed byte in a payload, isn't noticed.
+These are only tested too: that renaming a feature changes no team's share, growth or verdict in
+`compare`, that a bundle is refused exactly if it breaks the format, that really removing a feature
+frees what was promised, and that a sample appears whole or not at all. A bundle has no checksum, so
+damage that keeps to the format, such as a changed byte in a payload, isn't noticed.
 
 Positions in lists, and sums that might overflow, are checked as the program runs. No proof rules out
 a crash.
