@@ -1,10 +1,10 @@
 # Notes
 
 ## Open questions
-- Should `bill` see a rename whose old path is used again? It has to match resources as `compare` does,
-  and also never bill one that keeps its content, whatever happens to its path. If `a` becomes `b` and
-  `b` becomes `c`, the matching finds `a` removed, `b` edited and `c` added. For now the matching decides
-  what "keeps its content" means, so all three are billed or credited.
+- Should a feature's savings count a table of its own that another feature still needs? Each table that
+  a feature owns is to count 12 bytes, but rule 4 leaves out what another feature still uses. If `shell`
+  owns `ui` and `tabs` owns `ui/tabs`, then `ui` has to stay when `shell` goes. For now rule 4 decides, so
+  such a table counts for no row. Counting it would promise 12 bytes that don't come.
 
 ## Rules that must always hold
 1. The teams' shares plus overhead add up to the file's exact size.
@@ -13,7 +13,9 @@
 3. A resource that was only renumbered never counts as new. Nor does one that was only renamed, unless
    the new release uses its old path for another resource, because paths are matched first, or has a
    new copy of it that's as good a match, by the order below.
-4. What removing a feature would save never includes bytes that another feature still uses.
+4. What removing a feature would save never includes bytes that another feature still uses. That
+   goes for a table's entry too, if the table holds, at any depth, another feature's resource or table, or
+   an entry that another feature's alias points at.
 5. Features that share some bytes pay for all of them, in shares that differ by a byte at most, and
    nobody else pays for them.
 6. A damaged bundle is refused and never guessed at. So is a name list that has another build's
@@ -24,7 +26,9 @@
 8. The teams' bills plus `(overhead)`'s add up to the file's exact growth, and a team's lines add up to
    its bill.
 9. A resource that keeps its content is never billed or credited, whatever happens to its id, path,
-   owner or sharers, unless its copy was split or merged with another.
+   owner or sharers, unless its copy was split or merged with another. The matching decides what keeps
+   its content, so this doesn't cover a rename whose old path is used again. If `a` becomes `b` and `b`
+   becomes `c`, then `a` is credited as removed, and `b` and `c` are billed as edited and added.
 
 ## Other rules
 - A team's growth, which its budget limits in `compare`, is the whole change in its share. That includes
@@ -46,7 +50,10 @@
   renamed, and the others are added.
 - A resource that's renamed and edited at once shows as one removal and one addition.
 - In `compare`, a second stored copy of some content shows as `sharing`.
-- A feature with no resources in the new release isn't in the table of savings.
+- A feature's savings are, in NEW, the bytes that only its resources use, the padding after each such
+  payload, and 12 bytes for each table that it owns, unless rule 4 leaves that out. A table that nobody
+  owns counts for no row, not even `(unowned)`.
+- A feature with no resources in the new release isn't in the table of savings, even if it owns tables.
 - A resource that moves between two features of one team isn't listed for that alone.
 - A team may grow by exactly its budget, or be billed exactly that. One that the new list doesn't
   declare has a budget of 0. Overhead has no budget unless `bill --overhead` gives it one, and may be
