@@ -99,12 +99,15 @@ is divided like any shared bytes. The change in all other bytes, such as the pad
 is billed to `(overhead)`. [NOTES.md](NOTES.md) says which team gets each amount.
 
 A line's cause is `added`, `removed`, `edited`, or `copies` if the resource kept its content but its
-copy was split or merged with another. There are two limits:
+copy was split or merged with another. There are three limits:
 
 - When a shared copy is split in two, the bundles can't show who did it, so the paths decide who pays.
   The resource that comes first by path keeps the old copy, and the other copy's users are billed.
 - An edited copy is a new copy, so those who still use it pay for all of it, even if others just left.
   They're only credited their own share of the old one.
+- The matching decides what keeps its content, so a rename whose old path is used again is billed. Rename
+  `tabs/a` to `tabs/b` and `tabs/b` to `tabs/c`, and the bill has `tabs/a` removed, `tabs/b` edited and
+  `tabs/c` added.
 
 ## What's proved, and what's only tested
 These are proved of the computed figures, for every run that gets as far as a result. They start from

@@ -736,6 +736,42 @@ test "the paths decide who pays for a split, and who's credited for a merge" wit
   with_tool(() => expect_bill(before, after, 1, expected))
 }
 
+test "a rename whose old path is used again is billed as the matching sees it" with scenarios {
+  owners = "team desktop 0\nfeature tabs desktop tabs"
+  payloads: List<Text> = ["x".repeat(10), "y".repeat(50)]
+  before: List<(Str, plans.Body)> = [
+    ("tabs", :nested_table),
+    ("tabs/a", :payload(0)),
+    ("tabs/b", :payload(1)),
+  ]
+  after: List<(Str, plans.Body)> = [
+    ("tabs", :nested_table),
+    ("tabs/b", :payload(0)),
+    ("tabs/c", :payload(1)),
+  ]
+  expected = """
+    From build 1 to build 2: 0 bytes
+
+    Team        Growth  Billed  Budget  Verdict
+    desktop          0       0       0  ok
+    (overhead)       0       0
+    Total            0       0
+
+    desktop: 0
+      +66  added    tabs/c
+      -40  edited   tabs/b
+      -26  removed  tabs/a
+    """
+  with_tool(
+    () => expect_bill(
+      plans.spelled_out(1, before, owners, payloads),
+      plans.spelled_out(2, after, owners, payloads),
+      0,
+      expected,
+    )
+  )
+}
+
 test "the sample's bill is the same whatever its ids" with scenarios {
   expected = """
     From build 4100 to build 4101: +100,086 bytes
