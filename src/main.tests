@@ -940,3 +940,51 @@ test "whoever stays is never billed, whatever their ids, owners, padding and sha
     }
   })
 }
+
+fn expect_report(before: release.Files, after: release.Files, expected: Str) {
+  write_release("old", before)
+  write_release("new", after)
+  expect run_command("compare old new") == CommandResult { stdout: expected + "\n" }
+}
+
+// Compares two builds that hold the same things.
+fn expect_rebuilt_report(
+  entries: [(Str, plans.Body)],
+  owners: Str,
+  payloads: [Text],
+  strings: [Text],
+  alignment: u32,
+  expected: Str,
+) {
+  before = plans.spelled_out(1, entries, owners, payloads, strings, alignment)
+  after = plans.spelled_out(2, entries, owners, payloads, strings, alignment)
+  with_tool(() => expect_report(before, after, expected))
+}
+
+test "a saved payload counts with its padding, and that orders the features" with scenarios {
+  expect_rebuilt_report(
+    [("a.png", :payload(0)), ("b.png", :payload(1)), ("c.png", :payload(2))],
+    "team desktop 0\nfeature a desktop a.png\nfeature b desktop b.png\nfeature c desktop c.png",
+    payloads: ["a".repeat(5), "b".repeat(12), "c".repeat(13)],
+    strings: [],
+    alignment: 16,
+    expected: """
+      From build 1 to build 2: 0 bytes
+
+      Team        Old  New  Growth  Budget  Verdict
+      desktop      78   78       0       0  ok
+      (overhead)   54   54       0
+      Total       132  132       0
+
+      Cause       Resources  Growth
+      unchanged           3       0
+      (overhead)                  0
+      Total                       0
+
+      Feature  Team     Share  Removing it saves
+      c        desktop     29                 44
+      a        desktop     21                 28
+      b        desktop     28                 28
+      """,
+  )
+}

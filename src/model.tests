@@ -184,7 +184,9 @@ fn team_table(before: Plan, after: Plan) -> List<Text> {
 fn savings_of(plan: Plan, feature: Str) -> Int {
   stretches_of(plan)
     .filter(stretch => features_reading(plan, stretch) == [copy feature])
-    .sum(stretch => stretch.size)
+    .sum(stretch => {
+      if stretch.kind == "payload" { stretch.size.round_up(plan.alignment) } else { stretch.size }
+    })
 }
 
 fn feature_table(plan: Plan) -> List<Text> {

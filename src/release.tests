@@ -124,7 +124,8 @@ test "really removing a feature frees just what was promised" (items: List<Item>
   after = Release.new(files_of(rest)).ledger
   promised = before.savings.get(gone.label) else 0
   shrinkage = before.ledger.size - after.size
-  expect promised == shrinkage - (before.ledger.overhead() - after.overhead())
+  tables = before.ledger.overhead_of(:table_entry) - after.overhead_of(:table_entry)
+  expect promised == shrinkage - tables
   expect promised <= shrinkage
 }
 

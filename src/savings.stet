@@ -65,15 +65,20 @@ fn usage_of_parts(part_count: Size, resources: [Resource]) -> List<Usage> {
   usages
 }
 
-// The bytes among these parts that only this feature needs.
+// The bytes among these parts that only this feature needs, and the padding after them.
 pub spec fn exclusive_bytes(feature: Str, parts: [Part], resources: [Resource]) -> Int {
   last = parts.last() else return 0
   position = parts.size - 1
-  exclusive_bytes(feature, parts[..position], resources)
-    + if is_only_for(feature, position, resources) { last.size } else { 0 }
+  is_counted = if last.kind == :padding {
+    is_only_for(feature, position - 1, resources)
+  } else {
+    is_only_for(feature, position, resources)
+  }
+
+  exclusive_bytes(feature, parts[..position], resources) + if is_counted { last.size } else { 0 }
 }
 
-// Returns the bytes that each feature alone uses. A feature with none is left out.
+// Returns what removing each feature would save. One that would save nothing is left out.
 pub fn by_feature(parts: [Part], resources: [Resource]) -> Map<Text, Int> {
   claim every feature: Text {
     (result.get(feature) else 0) == exclusive_bytes(feature, parts, resources)
@@ -86,7 +91,9 @@ pub fn by_feature(parts: [Part], resources: [Resource]) -> Map<Text, Int> {
       (savings.get(feature) else 0) == exclusive_bytes(feature, parts[..position], resources)
     }
 
-    if usages[position] is :only(feature) { savings.get_or_insert(feature, 0) += part.size }
+    // Padding goes with the part before it, which is a payload or else the header.
+    usage = usages[if part.kind == :padding { position - 1 } else { position }]
+    if usage is :only(feature) { savings.get_or_insert(feature, 0) += part.size }
   }
 
   savings

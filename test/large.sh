@@ -54,12 +54,16 @@ expect_equal "mapped bytes" "$(awk -F '\t' '
 
 # The map says who uses each part, which is enough to work out the features' table again.
 awk -F '\t' '
+  $3 == "padding" { padding[previous] = $2 }
+  { previous = $1 }
   NR == 1 || $5 == "(overhead)" { next }
   { share[$6] += $4; team[$6] = $5; size[$1] = $2 }
   !($1 in user) { user[$1] = $6 }
   user[$1] != $6 { is_shared[$1] = 1 }
   END {
-    for (offset in user) if (!(offset in is_shared)) saved[user[offset]] += size[offset]
+    for (offset in user) {
+      if (!(offset in is_shared)) saved[user[offset]] += size[offset] + padding[offset]
+    }
     for (name in share) printf "%s %s %d %d\n", name, team[name], share[name], saved[name]
   }' map | sort > mapped_features
 expect_equal "features" "$(awk '

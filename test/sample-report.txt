@@ -55,11 +55,11 @@ desktop: -132,443
   +2,052  unused payloads
 
 Feature    Team           Share  Removing it saves
-captions   media        140,062            120,057
-inspector  devtools     114,457             93,955
-pdf        media         84,650             64,148
-passwords  security      53,264             53,259
-settings   desktop       68,909             48,903
-player     media         32,542             32,542
-tabs       desktop       42,293             22,288
+captions   media        140,062            120,069
+inspector  devtools     114,457             93,969
+pdf        media         84,650             64,152
+passwords  security      53,264             53,268
+settings   desktop       68,909             48,916
+player     media         32,542             32,568
+tabs       desktop       42,293             22,324
 locales    translation      107                102
