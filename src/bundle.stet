@@ -23,8 +23,12 @@ pub data Part { kind: Kind, size: Size }
 // What a resource holds. Two resources hold the same bytes if their Contents are equal.
 pub data Content { size: Size, digest: [u8; 32] }
 
+// A table's place in `Bundle.parts`. Its own entry is at `start`, and the entries that it holds, at
+// any depth, come after that and before `end`.
+pub data Span { start: Size, end: Size }
+
 // `parent` is a position in `Bundle.tables`, or none for the top table.
-pub data Table { id: u32, parent: Size? }
+pub data Table { id: u32, parent: Size?, span: Span }
 
 pub data Resource {
   id: u32,
@@ -122,7 +126,11 @@ fn Reader.read_directory(edit self, top_count: u32) -> Directory {
   var directory = Directory { entries: Map(), tables: [] }
   var open: List<OpenTable> = [OpenTable { position: none, entries_left: top_count }]
   while open.pop() is some(current) {
-    if current.entries_left == 0 { continue }
+    if current.entries_left == 0 {
+      if current.position is some(position) { directory.tables[position].span.end = @parts.size }
+      continue
+    }
+
     open.push(OpenTable { ..current, entries_left: current.entries_left - 1 })
 
     entry = @next_entry(current.position)
@@ -131,7 +139,8 @@ fn Reader.read_directory(edit self, top_count: u32) -> Directory {
     if entry.tag == :nested_table {
       if open.size > max_table_depth { fail entry.damage(:too_deep) }
       open.push(OpenTable { position: directory.tables.size, entries_left: entry.value })
-      directory.tables.push(Table { id: entry.id, parent: entry.parent })
+      span = Span { start: entry.part, end: @parts.size }
+      directory.tables.push(Table { id: entry.id, parent: entry.parent, span })
     }
   }
 

@@ -29,7 +29,7 @@ test "a bundle is cut into parts" {
   expect bundle.build == 77 and bundle.size == 94
   expect bundle.parts.map(part => "{part.kind.label} {part.size}").join(", ")
     == "header 24, payload 9, padding 7, string 6, entry 12, table 12, entry 12, entry 12"
-  expect bundle.tables == [Table { id: 10, parent: none }]
+  expect bundle.tables == [Table { id: 10, parent: none, span: Span { start: 5, end: 8 } }]
 }
 
 test "a resource lists the parts that it needs" {
@@ -86,7 +86,8 @@ fn nested(depth: u32) -> List<u8> {
 }
 
 test "tables nest 64 deep and no deeper" {
-  expect parse(nested(64)).tables[63] == Table { id: 63, parent: 62 }
+  expect parse(nested(64)).tables[63]
+    == Table { id: 63, parent: 62, span: Span { start: 67, end: 69 } }
   expect parse(nested(65)) fails Damage { problem: :too_deep, .. }
 }
 

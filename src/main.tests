@@ -390,8 +390,8 @@ test "renaming a feature leaves the odd bytes with its team" with scenarios {
       Total                       0
 
       Feature  Team     Share  Removing it saves
-      tabs     desktop     52                 36
-      video    media       49                 36
+      tabs     desktop     52                 48
+      video    media       49                 48
       """
     expect run_command("compare old new") == CommandResult { stdout: expected + "\n" }
   })
@@ -987,4 +987,154 @@ test "a saved payload counts with its padding, and that orders the features" wit
       b        desktop     28                 28
       """,
   )
+}
+
+test "a feature saves the tables nested in its own, even an empty one" with scenarios {
+  expect_rebuilt_report(
+    [
+      ("emoji", :nested_table),
+      ("emoji/faces", :nested_table),
+      ("emoji/faces/grin.png", :payload(0)),
+      ("emoji/faces/wink.png", :payload(1)),
+      ("emoji/flags", :nested_table),
+      ("emoji/title", :string(0)),
+      ("strip.js", :payload(2)),
+    ],
+    "team desktop 0\nteam media 0\nfeature emoji media emoji\nfeature tabs desktop strip.js",
+    payloads: ["x".repeat(10), "y".repeat(20), "z".repeat(30)],
+    strings: ["Emoji"],
+    alignment: 1,
+    expected: """
+      From build 1 to build 2: 0 bytes
+
+      Team        Old  New  Growth  Budget  Verdict
+      desktop      46   46       0       0  ok
+      media        83   83       0       0  ok
+      (overhead)   60   60       0
+      Total       189  189       0
+
+      Cause       Resources  Growth
+      unchanged           4       0
+      (overhead)                  0
+      Total                       0
+
+      Feature  Team     Share  Removing it saves
+      emoji    media       83                119
+      tabs     desktop     46                 46
+      """,
+  )
+}
+
+test "a table that nobody owns is saved by no row" with scenarios {
+  expect_rebuilt_report(
+    [
+      ("ui", :nested_table),
+      ("ui/tabs", :nested_table),
+      ("ui/tabs/strip.js", :payload(0)),
+      ("misc", :nested_table),
+      ("misc/stray.bin", :payload(1)),
+    ],
+    "team desktop 0\nfeature tabs desktop ui/tabs",
+    payloads: ["x".repeat(10), "y".repeat(20)],
+    strings: [],
+    alignment: 8,
+    expected: """
+      From build 1 to build 2: 0 bytes
+
+      Team        Old  New  Growth  Budget  Verdict
+      (unowned)    36   36       0       0  ok
+      desktop      26   26       0       0  ok
+      (overhead)   62   62       0
+      Total       124  124       0
+
+      Cause       Resources  Growth
+      unchanged           2       0
+      (overhead)                  0
+      Total                       0
+
+      Feature    Team       Share  Removing it saves
+      tabs       desktop       26                 40
+      (unowned)  (unowned)     36                 36
+      """,
+  )
+}
+
+test "padding is saved once, and not the header's or an unused payload's" with scenarios {
+  expect_rebuilt_report(
+    [
+      ("player", :nested_table),
+      ("player/play.svg", :payload(0)),
+      ("player/resume.svg", :alias("player/play.svg")),
+      ("player/start.svg", :payload(0)),
+      ("player/label", :string(0)),
+    ],
+    "team media 0\nfeature player media player",
+    payloads: ["p".repeat(9), "jjj"],
+    strings: ["Play"],
+    alignment: 32,
+    expected: """
+      From build 1 to build 2: 0 bytes
+
+      Team        Old  New  Growth  Budget  Verdict
+      media        69   69       0       0  ok
+      (overhead)   95   95       0
+      Total       164  164       0
+
+      Cause       Resources  Growth
+      unchanged           4       0
+      (overhead)                  0
+      Total                       0
+
+      Feature  Team   Share  Removing it saves
+      player   media     69                100
+      """,
+  )
+}
+
+test "savings have the new release's padding, which is still overhead elsewhere" with scenarios {
+  entries: List<(Str, plans.Body)> = [
+    ("strip.js", :payload(0)),
+    ("emoji", :nested_table),
+    ("emoji/grin.png", :payload(1)),
+    ("emoji/wink.png", :payload(2)),
+  ]
+  owners =
+    "team desktop 100\nteam media 100\nfeature tabs desktop strip.js\nfeature emoji media emoji"
+  payloads: List<Text> = ["s".repeat(60), "ggggg", "wwwwww"]
+  before = plans.spelled_out(1, entries, owners, payloads)
+  after = plans.spelled_out(2, entries, owners, payloads, alignment: 64)
+  compared = """
+    From build 1 to build 2: +149 bytes
+
+    Team        Old  New  Growth  Budget  Verdict
+    desktop      76   76       0     100  ok
+    media        43   43       0     100  ok
+    (overhead)   36  185    +149
+    Total       155  304    +149
+
+    Cause       Resources  Growth
+    unchanged           3       0
+    (overhead)               +149
+    Total                    +149
+
+    (overhead): +149
+      +149  padding
+
+    Feature  Team     Share  Removing it saves
+    emoji    media       43                164
+    tabs     desktop     76                 76
+    """
+  billed = """
+    From build 1 to build 2: +149 bytes
+
+    Team        Growth  Billed  Budget  Verdict
+    desktop          0       0     100  ok
+    media            0       0     100  ok
+    (overhead)    +149    +149
+    Total         +149    +149
+    """
+  with_tool(() => {
+    expect_report(before, after, compared)
+    expect_bill(before, after, 0, billed)
+  })
 }

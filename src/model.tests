@@ -181,12 +181,29 @@ fn team_table(before: Plan, after: Plan) -> List<Text> {
   lines
 }
 
+// True if nothing in the table belongs to another feature, or is the target of another's alias.
+fn goes_with(plan: Plan, table_path: Str, feature: Str) -> Bool {
+  plan.entries.all(entry => {
+    is_tied = entry.path.starts_with("{table_path}/")
+      or (entry.body is :alias(target) and target.starts_with("{table_path}/"))
+    not is_tied or feature_of(plan, entry.path) == feature
+  })
+}
+
 fn savings_of(plan: Plan, feature: Str) -> Int {
-  stretches_of(plan)
-    .filter(stretch => features_reading(plan, stretch) == [copy feature])
-    .sum(stretch => {
-      if stretch.kind == "payload" { stretch.size.round_up(plan.alignment) } else { stretch.size }
-    })
+  table_count = plan.entries.count(entry => {
+    entry.body == :nested_table
+      and feature != "(unowned)"
+      and feature_of(plan, entry.path) == feature
+      and goes_with(plan, entry.path, feature)
+  })
+
+  12 * table_count
+    + stretches_of(plan)
+      .filter(stretch => features_reading(plan, stretch) == [copy feature])
+      .sum(stretch => {
+        if stretch.kind == "payload" { stretch.size.round_up(plan.alignment) } else { stretch.size }
+      })
 }
 
 fn feature_table(plan: Plan) -> List<Text> {

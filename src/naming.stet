@@ -1,6 +1,6 @@
-// Gives each resource of a bundle its path and its owner. Ids stop here, so nothing after this can
-// depend on how a build numbered its resources.
-import ./bundle { Bundle, Content }
+// Gives each resource of a bundle its path and its owner, and each table its feature. Ids stop
+// here, so nothing after this can depend on how a build numbered its resources.
+import ./bundle { Bundle, Content, Span }
 import ./names { Names }
 import ./owners { Owner, Owners }
 import ./word_lines { Label, max_label_bytes }
@@ -17,8 +17,11 @@ pub spec fn needs(resource: Resource, position: Int) -> Bool {
   any part in resource.parts { part == position }
 }
 
+pub data Table { feature: Label, span: Span }
+
 pub type Named {
   pub readonly resources: List<Resource>,  // By team, then by feature, and then by path.
+  pub readonly tables: List<Table>,
   pub readonly stale_paths: List<Text>,  // These are in the ownership list, but not in the bundle.
 }
   claim is_sorted_by_owner(@resources) and has_one_team_per_feature(@resources)
@@ -127,11 +130,17 @@ pub fn name_resources(packed: Bundle, name_list: Names, owner_list: Owners) -> N
     )
   }
 
+  // Nor is any table.
+  claim if succeeds {
+    result.tables.map(each => each.span) == packed.tables.map(each => each.span)
+  }
+
   if name_list.build != packed.build { fail Mismatch.other_build(name_list.build, packed.build) }
 
-  var namer = Namer { names: name_list, owners: owner_list }
+  var namer = Namer { names: name_list, owners: owner_list }, tables = List<Table>()
   for each_table in packed.tables {
     place = namer.place(each_table.id, each_table.parent)
+    tables.push(Table { feature: place.owner.feature, span: each_table.span })
     namer.tables.push(place)
   }
 
@@ -152,5 +161,5 @@ pub fn name_resources(packed: Bundle, name_list: Names, owner_list: Owners) -> N
   // move a byte within its own team.
   resources.sort_by(each => (each.owner.team[..], each.owner.feature[..], each.path[..]))
   stale_paths = owner_list.features.keys().filter(path => not namer.paths.has(path))
-  Named { resources, stale_paths }
+  Named { resources, tables, stale_paths }
 }

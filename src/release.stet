@@ -2,7 +2,7 @@
 import ./bundle { Bundle }
 import ./ledger { Ledger }
 import ./names
-import ./naming { Resource }
+import ./naming { Named }
 import ./owners { Owners }
 import ./savings
 
@@ -23,8 +23,9 @@ pub data Release {
 // `file` is one of the three names above.
 pub data BadFile { file: Text, message: Text, is_extra_id: Bool = false }
 
-// Rules 4 and 5, of a whole release that has this bundle and these resources.
-spec fn is_accounted_for(loaded: Release, packed: Bundle, resources: [Resource]) -> Bool {
+// Rules 4 and 5, of a whole release that has this bundle and these resources and tables.
+spec fn is_accounted_for(loaded: Release, packed: Bundle, named: Named) -> Bool {
+  resources = named.resources
   ledger.are_accounts_of(loaded.ledger.accounts, resources)
     and loaded.ledger.parts.size == packed.parts.size
     and (every position, part in loaded.ledger.parts {
@@ -35,6 +36,7 @@ spec fn is_accounted_for(loaded: Release, packed: Bundle, resources: [Resource])
     and every feature: Text {
       (loaded.savings.get(feature) else 0)
         == savings.exclusive_bytes(feature, packed.parts, resources)
+          + savings.table_bytes(feature, named.tables, resources)
     }
 }
 
@@ -56,7 +58,7 @@ pub fn Release.new(files: Files) -> Release {
       and owners.parse(files.owners) returns owner_list
       and naming.name_resources(packed, name_list, owner_list) returns named {
     succeeds
-      and is_accounted_for(result, packed, named.resources)
+      and is_accounted_for(result, packed, named)
       and result.owners.budgets == owner_list.budgets
   }
 
@@ -80,7 +82,7 @@ pub fn Release.new(files: Files) -> Release {
     build: packed.build,
     ledger: Ledger.new(packed, named),
     owners: owner_list,
-    savings: savings.by_feature(packed.parts, named.resources),
+    savings: savings.by_feature(packed.parts, named.resources, named.tables),
     stale_paths: named.stale_paths,
   }
 }

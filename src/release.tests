@@ -125,7 +125,9 @@ test "really removing a feature frees just what was promised" (items: List<Item>
   promised = before.savings.get(gone.label) else 0
   shrinkage = before.ledger.size - after.size
   tables = before.ledger.overhead_of(:table_entry) - after.overhead_of(:table_entry)
-  expect promised == shrinkage - tables
+
+  // Nobody owns the stray resources' tables, so they weren't promised.
+  expect promised == shrinkage - if gone == :stray { tables } else { 0 }
   expect promised <= shrinkage
 }
 

@@ -1,6 +1,7 @@
 // Works out what removing each feature would save.
-import ./bundle { Part }
-import ./naming { Resource, needs }
+import ./bundle { Part, entry_size }
+import ./naming { Resource, Table, needs }
+import ./owners { unowned }
 
 type Usage = unused | only(feature: Text) | several
 
@@ -9,6 +10,14 @@ fn Usage.with_user(self, user: Str) -> Usage {
     :unused => :only(user)
     :only(feature) if feature == user => self
     :only(_) | :several => :several
+  }
+}
+
+fn Usage.is_by_another(self, user: Str) -> Bool {
+  match self {
+    :unused => false
+    :only(feature) => feature != user
+    :several => true
   }
 }
 
@@ -78,14 +87,34 @@ pub spec fn exclusive_bytes(feature: Str, parts: [Part], resources: [Resource]) 
   exclusive_bytes(feature, parts[..position], resources) + if is_counted { last.size } else { 0 }
 }
 
+// Rule 4. True if the table has to stay when its feature goes, because another feature needs an
+// entry in it or owns a table in it.
+spec fn must_stay(outer: Table, tables: [Table], resources: [Resource]) -> Bool {
+  any position in outer.span.start..outer.span.end {
+    (any resource in resources {
+      needs(resource, position) and resource.owner.feature != outer.feature
+    })
+      or any inner in tables {
+        inner.span.start == position and inner.feature != outer.feature
+      }
+  }
+}
+
+// The entries of this feature's tables, apart from those that have to stay.
+pub spec fn table_bytes(feature: Str, tables: [Table], resources: [Resource]) -> Int {
+  if feature == unowned { return 0 }
+  12 * tables.count(each => each.feature == feature and not must_stay(each, tables, resources))
+}
+
 // Returns what removing each feature would save. One that would save nothing is left out.
-pub fn by_feature(parts: [Part], resources: [Resource]) -> Map<Text, Int> {
+pub fn by_feature(parts: [Part], resources: [Resource], tables: [Table]) -> Map<Text, Int> {
   claim every feature: Text {
-    (result.get(feature) else 0) == exclusive_bytes(feature, parts, resources)
+    (result.get(feature) else 0)
+      == exclusive_bytes(feature, parts, resources) + table_bytes(feature, tables, resources)
   }
 
   var savings = Map<Text, Int>()
-  usages = usage_of_parts(parts.size, resources)
+  var usages = usage_of_parts(parts.size, resources)
   for position, part in parts {
     invariant every feature: Text {
       (savings.get(feature) else 0) == exclusive_bytes(feature, parts[..position], resources)
@@ -94,6 +123,20 @@ pub fn by_feature(parts: [Part], resources: [Resource]) -> Map<Text, Int> {
     // Padding goes with the part before it, which is a payload or else the header.
     usage = usages[if part.kind == :padding { position - 1 } else { position }]
     if usage is :only(feature) { savings.get_or_insert(feature, 0) += part.size }
+  }
+
+  // From here on, a table's owner counts as a user of its entry.
+  for each in tables {
+    usages[each.span.start] = usages[each.span.start].with_user(each.feature)
+  }
+
+  for each in tables {
+    if each.feature == unowned { continue }
+    if usages[each.span.start..each.span.end].any(usage => usage.is_by_another(each.feature)) {
+      continue
+    }
+
+    savings.get_or_insert(each.feature, 0) += entry_size
   }
 
   savings

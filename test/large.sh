@@ -52,7 +52,8 @@ expect_equal "mapped bytes" "$(awk -F '\t' '
   { offset = $1; sum += $4 }
   END { printf "%d with %d gaps", sum, gaps }' map)" "$new_size with 0 gaps"
 
-# The map says who uses each part, which is enough to work out the features' table again.
+# The map says who uses each part, which is enough to work out the features' table again. No table of
+# the sample's is empty, so the paths give those. Other features' aliases point into ui/tabs.
 awk -F '\t' '
   $3 == "padding" { padding[previous] = $2 }
   { previous = $1 }
@@ -60,7 +61,14 @@ awk -F '\t' '
   { share[$6] += $4; team[$6] = $5; size[$1] = $2 }
   !($1 in user) { user[$1] = $6 }
   user[$1] != $6 { is_shared[$1] = 1 }
+  $3 == "entry" {
+    for (table = $7; sub("/[^/]*$", "", table);) {
+      if (!(table in holder)) holder[table] = $6
+      if (holder[table] != $6 || table == "ui/tabs") stays[table] = 1
+    }
+  }
   END {
+    for (table in holder) if (!(table in stays)) saved[holder[table]] += 12
     for (offset in user) {
       if (!(offset in is_shared)) saved[user[offset]] += size[offset] + padding[offset]
     }

@@ -55,11 +55,11 @@ desktop: -132,443
   +2,052  unused payloads
 
 Feature    Team           Share  Removing it saves
-captions   media        140,062            120,069
-inspector  devtools     114,457             93,969
-pdf        media         84,650             64,152
-passwords  security      53,264             53,268
-settings   desktop       68,909             48,916
-player     media         32,542             32,568
-tabs       desktop       42,293             22,324
-locales    translation      107                102
+captions   media        140,062            120,081
+inspector  devtools     114,457             93,981
+pdf        media         84,650             64,164
+passwords  security      53,264             53,292
+settings   desktop       68,909             48,928
+player     media         32,542             32,580
+tabs       desktop       42,293             22,336
+locales    translation      107                150
