@@ -6,7 +6,7 @@ import ./plans { Plan, last_name, parent_of }
 data Stretch { kind: Text, size: Int, readers: List<Text> = [] }
 
 // The nearest listed path at or above this one decides.
-fn feature_of(plan: Plan, path: Str) -> Text {
+pub fn feature_of(plan: Plan, path: Str) -> Text {
   if path.is_empty() { return "(unowned)" }
   plan.features.get(path) else feature_of(plan, parent_of(path))
 }
@@ -22,7 +22,7 @@ fn resource_paths(plan: Plan) -> List<Text> {
 }
 
 // Returns the entry that holds a resource's content, which is its own unless it's an alias.
-fn target_of(plan: Plan, path: Str) -> plans.Entry {
+pub fn target_of(plan: Plan, path: Str) -> plans.Entry {
   entry = plan.entry_at(path)
   if entry.body is :alias(target) { plan.entry_at(target) } else { entry }
 }

@@ -1,6 +1,8 @@
+import ./bundle { Content }
 import ./fixtures { draft_of, files_of, payload }
+import ./model
 import ./packer { Body }
-import ./plans
+import ./plans { Plan }
 import ./release { Files, Release }
 
 fn savings_in(files: Files) -> Text {
@@ -39,4 +41,83 @@ test "a table stays if another feature has something in it, at any depth" {
   // Only ui/before and ui/after go with shell.
   expect savings_in(plans.spelled_out(1, entries, owners, strings: ["OK"]))
     == "shell 24, tabs {guest_bytes}"
+}
+
+test "200 small pictures in 11 tables save all that the bundle shrinks by" {
+  var draft = draft_of([("tabs/icon", payload(100, 'i'))])
+  draft.alignment = 256
+  without = files_of(draft)
+  for number in 0..200 {
+    draft.resources["video/{number % 10}/{number}"] = payload(29 + number)
+  }
+
+  whole = files_of(draft)
+  expect whole.bundle.size - without.bundle.size == 53_732
+  expect Release.new(whole).savings["video"] == 53_732
+}
+
+// Drops the payload or string at each position that `was_read` has and `is_read` doesn't. Returns
+// the old positions of the rest.
+fn drop_unread(edit pool: List<Text>, was_read: [Size], is_read: [Size]) -> List<Size> {
+  kept =
+    List.filled_by(pool.size, at => Size(at)).filter(at => is_read.has(at) or not was_read.has(at))
+  pool = kept.map(at => copy pool[at])
+  kept
+}
+
+fn Plan.payloads_read(self) -> List<Size> {
+  @entries.filter_map(entry => if entry.body is :payload(at) { at } else { none })
+}
+
+fn Plan.strings_read(self) -> List<Size> {
+  @entries.filter_map(entry => if entry.body is :string(at) { at } else { none })
+}
+
+// Builds the release again without a feature. All else keeps its path, and what was unused stays.
+fn Plan.without(self, feature: Str) -> Plan {
+  var needed = Set<Text>()
+  for entry in @entries {
+    is_unowned_table = entry.body == :nested_table and feature == "(unowned)"
+    if model.feature_of(self, entry.path) == feature and not is_unowned_table { continue }
+    for start in [entry.path, model.target_of(self, entry.path).path] {
+      var path: Str = start
+      while not path.is_empty() {
+        _ = needed.add(path)
+        path = plans.parent_of(path)
+      }
+    }
+  }
+
+  var rest = Plan { ..self, entries: @entries.filter(entry => needed.has(entry.path)) }
+  payloads = drop_unread(edit rest.payloads, @payloads_read(), rest.payloads_read())
+  strings = drop_unread(edit rest.strings, @strings_read(), rest.strings_read())
+  for edit entry in rest.entries {
+    if entry.body is :payload(at) {
+      entry.body = :payload(payloads.find(at) else panic("it's read"))
+    }
+
+    if entry.body is :string(at) {
+      entry.body = :string(strings.find(at) else panic("it's read"))
+    }
+  }
+
+  rest
+}
+
+fn others_resources(loaded: Release, feature: Str) -> List<(Text, Content)> {
+  loaded.ledger.accounts
+    .filter(account => account.owner.feature != feature)
+    .map(account => (copy account.path, account.content))
+}
+
+test "the bundle without a feature is smaller by its savings, and the others lose nothing" (
+  seed: u64,
+) {
+  plan = plans.draw(seed)
+  whole = Release.new(plan.files())
+  for feature in plans.feature_names + ["(unowned)"] {
+    rest = Release.new(plan.without(feature).files())
+    expect (whole.savings.get(feature) else 0) == whole.ledger.size - rest.ledger.size
+    expect others_resources(rest, feature) == others_resources(whole, feature)
+  }
 }
