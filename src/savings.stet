@@ -87,23 +87,47 @@ pub spec fn exclusive_bytes(feature: Str, parts: [Part], resources: [Resource]) 
   exclusive_bytes(feature, parts[..position], resources) + if is_counted { last.size } else { 0 }
 }
 
-// Rule 4. True if the table has to stay when its feature goes, because another feature needs an
-// entry in it or owns a table in it.
-spec fn must_stay(outer: Table, tables: [Table], resources: [Resource]) -> Bool {
-  any position in outer.span.start..outer.span.end {
-    (any resource in resources {
-      needs(resource, position) and resource.owner.feature != outer.feature
-    })
-      or any inner in tables {
-        inner.span.start == position and inner.feature != outer.feature
-      }
+// True if a feature other than this one needs the part at this position, or owns it as a table.
+spec fn is_anothers(feature: Str, position: Int, tables: [Table], resources: [Resource]) -> Bool {
+  (any resource in resources {
+    needs(resource, position) and resource.owner.feature != feature
+  }) or any each in tables { each.span.start == position and each.feature != feature }
+}
+
+// Rule 4. A table goes with its feature, unless it has to stay for something of another's in it.
+spec fn goes_with(feature: Str, outer: Table, tables: [Table], resources: [Resource]) -> Bool {
+  outer.feature == feature
+    and feature != unowned
+    and every position in outer.span.start..outer.span.end {
+      not is_anothers(feature, position, tables, resources)
+    }
+}
+
+// The entries of the tables that go with this feature.
+pub spec fn table_bytes(feature: Str, tables: [Table], resources: [Resource]) -> Int {
+  12 * tables.count(each => goes_with(feature, each, tables, resources))
+}
+
+spec fn is_loaded_by_another(feature: Str, position: Int, resources: [Resource]) -> Bool {
+  any resource in resources {
+    resource.owner.feature != feature and needs(resource, position)
   }
 }
 
-// The entries of this feature's tables, apart from those that have to stay.
-pub spec fn table_bytes(feature: Str, tables: [Table], resources: [Resource]) -> Int {
-  if feature == unowned { return 0 }
-  12 * tables.count(each => each.feature == feature and not must_stay(each, tables, resources))
+// True if other features load all that this one does, and something from each of its tables.
+spec fn is_all_borrowed(feature: Str, tables: [Table], resources: [Resource]) -> Bool {
+  (every resource in resources {
+    if resource.owner.feature == feature {
+      every part in resource.parts { is_loaded_by_another(feature, part, resources) }
+    }
+  })
+    and every each in tables {
+      if each.feature == feature {
+        any position in each.span.start..each.span.end {
+          is_loaded_by_another(feature, position, resources)
+        }
+      }
+    }
 }
 
 // Returns what removing each feature would save. One that would save nothing is left out.
@@ -111,6 +135,11 @@ pub fn by_feature(parts: [Part], resources: [Resource], tables: [Table]) -> Map<
   claim every feature: Text {
     (result.get(feature) else 0)
       == exclusive_bytes(feature, parts, resources) + table_bytes(feature, tables, resources)
+  }
+
+  // Nobody is told to cut a feature for bytes that would all have to stay.
+  claim every feature: Text {
+    if is_all_borrowed(feature, tables, resources) { not result.has(feature) }
   }
 
   var savings = Map<Text, Int>()
@@ -126,17 +155,27 @@ pub fn by_feature(parts: [Part], resources: [Resource], tables: [Table]) -> Map<
   }
 
   // From here on, a table's owner counts as a user of its entry.
-  for each in tables {
+  for index, each in tables {
+    invariant every position, usage in usages {
+      every feature: Text {
+        usage.is_by_another(feature) == is_anothers(feature, position, tables[..index], resources)
+      }
+    }
+
     usages[each.span.start] = usages[each.span.start].with_user(each.feature)
   }
 
-  for each in tables {
-    if each.feature == unowned { continue }
-    if usages[each.span.start..each.span.end].any(usage => usage.is_by_another(each.feature)) {
-      continue
+  for index, each in tables {
+    invariant every feature: Text {
+      (savings.get(feature) else 0)
+        == exclusive_bytes(feature, parts, resources)
+          + 12 * tables[..index].count(done => goes_with(feature, done, tables, resources))
     }
 
-    savings.get_or_insert(each.feature, 0) += entry_size
+    inside = usages[each.span.start..each.span.end]
+    if each.feature != unowned and not inside.any(usage => usage.is_by_another(each.feature)) {
+      savings.get_or_insert(each.feature, 0) += entry_size
+    }
   }
 
   savings
