@@ -64,12 +64,7 @@ fn usage_of_parts(part_count: Size, resources: [Resource]) -> List<Usage> {
   claim every position, usage in result { is_right(usage, position, resources) }
 
   var usages = List.filled(part_count, Usage.unused)
-  for index, resource in resources {
-    invariant usages.size == part_count
-    invariant every position, usage in usages { is_right(usage, position, resources[..index]) }
-
-    add_user(edit usages, resource)
-  }
+  for resource in resources { add_user(edit usages, resource) }
 
   usages
 }
