@@ -69,8 +69,21 @@ that [NOTES.md](NOTES.md) gives. Equal content is all the evidence there is, so 
 | sharing | Its content is the same, but its bytes are divided differently |
 | handed over, taken over | It went from one team to another, at its old share |
 
-What removing a feature *saves* is the bytes that it alone uses. Padding and emptied tables aren't
-counted, so the real saving may be larger.
+What removing a feature *saves* is counted in NEW. It's the sum of:
+
+- the entries, strings and payloads that only this feature uses, each payload with the padding after it
+- 12 bytes for each table that the feature owns. A table's owner is found as a resource's is, so that
+  includes the tables nested in a listed one, even empty ones.
+
+These don't count:
+
+- bytes that another feature still uses, and a shared payload's padding
+- a table that has to stay for another feature, because it holds, at any depth, that feature's resource
+  or table, or an entry that its alias points at. Here `(unowned)` counts as a feature.
+- a table that nobody owns, even for `(unowned)`
+- the header and its padding, a string that no resource uses, and such a payload with its padding
+
+Padding and tables are still overhead everywhere else, so a saving may be larger than the feature's Share.
 
 ## Reading a bill
 The sample's begins like this. Growth is `compare`'s, and the verdict is on Billed.
@@ -136,7 +149,10 @@ budgets is only tested, and contents are compared by their size and SHA-256.
   either of them both losing and gaining the same content, unless a path or a feature itself changes
   hands. How the paths choose among the rest, and listing the pairs as renames and handovers, are only
   tested.
-- A feature's savings are exactly the bytes that it uses and no other feature does.
+- A feature's savings are exactly the bytes that it uses and no other feature does, the padding after
+  those, and 12 for each of its tables in which no other feature uses an entry or owns a table.
+  `(unowned)` saves no table. A feature is promised nothing if others use all that it does, and something
+  in each of its tables. Finding the padding, each table's owner and what a table holds is only tested.
 - A name list is refused unless it has the bundle's build number, and names exactly the ids of its
   tables and resources. Reading the numbers and the ids, the message, and that nothing is printed on
   standard output, are only tested.
