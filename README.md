@@ -123,65 +123,73 @@ copy was split or merged with another. There are three limits:
   `tabs/c` added.
 
 ## What's proved, and what's only tested
-These are proved of the computed figures, for every run that gets as far as a result. They start from
-the resources as they were read. Finding which bytes a resource uses, its path, its owner and the
-budgets is only tested, and contents are compared by their size and SHA-256.
+The proofs are about the computed figures, for every run that gets as far as a result. The steps before
+and after that are only tested:
 
+- reading the files, which finds the budgets, each resource's path, owner, stored bytes and padding, and
+  each table's owner and what it holds
+- passing on the new release's budgets and `--overhead`, printing the figures, and the exit code
+
+Two contents count as the same if they have the same size and SHA-256.
+
+### Shares and savings
 - In each release, the teams' shares plus overhead are exactly the file's size. So their changes add
   up to its exact growth.
 - The features that use some bytes pay for all of them, in shares that differ by at most one byte,
   and nobody else pays. Bytes are overhead only if no resource uses them. The odd bytes go to the
   features that come first by team and then by name. How a feature's share is divided among its own
   resources is only tested.
-- A team's Old and New are what its own resources pay, and its budget is the listed one, or 0. A
-  feature's Share is what its own resources pay.
-- `compare`'s budget check passes exactly when no team grew by more than its budget. That the command gives
-  it the new release's budgets, and exits accordingly, is only tested.
+- A team's Old, New and Growth, and a feature's Share, come from just what its own resources pay. A
+  team's budget is the listed one, or 0.
+- A feature's savings are exactly the bytes that only it uses, the padding after those, and 12 for each
+  table that it owns. A table is left out if another feature uses an entry or owns a table inside it,
+  and `(unowned)` saves no table. So a feature whose bytes would all have to stay is promised nothing.
+
+### `compare`
+- The budget check passes exactly when no team grew by more than its budget.
 - The changes listed for a team add up to exactly that team's growth.
-- A resource is never listed as added if the old release had its path. Nor is it if renames can
-  explain it: its content has to be at more new paths than it was at paths that are gone. A rename
-  whose old path is used again isn't covered, as shown above.
 - A resource that keeps its path, content, owner and share, and is shared by as many features as
-  before, isn't listed under any cause.
+  before, isn't listed under any cause. Its id makes no difference.
 - A resource whose path and content are both new is always listed as added, under its own team.
-- No two resources of a release have the same path, and no old resource is matched twice.
-- The matching looks for a rename within the feature first, and then within the team. It never leaves
-  either of them both losing and gaining the same content, unless a path or a feature itself changes
-  hands. How the paths choose among the rest, and listing the pairs as renames and handovers, are only
-  tested.
-- A feature's savings are exactly the bytes that it uses and no other feature does, the padding after
-  those, and 12 for each of its tables in which no other feature uses an entry or owns a table.
-  `(unowned)` saves no table. A feature is promised nothing if others use all that it does, and something
-  in each of its tables. Finding the padding, each table's owner and what a table holds is only tested.
-- A name list is refused unless it has the bundle's build number, and names exactly the ids of its
-  tables and resources. Reading the numbers and the ids, the message, and that nothing is printed on
-  standard output, are only tested.
-- Only `sample` writes files.
+- A resource is never listed as added if the old release had its path, or if renames could explain
+  every new path that has its content. A rename here goes from a path that's gone to one that's new. So
+  this doesn't cover a rename whose old path is used again.
+- No old resource is matched twice.
+- If a feature loses a path and gains another with the same content, at least one of the two is matched
+  within that feature. If a team does, at least one is matched within that team, or within its own
+  feature. Which of several candidates is chosen is only tested.
 
-In that list, a listed change is one of `compare`'s. These are proved of `bill`:
-
+### `bill`
 - The teams' bills plus the overhead's add up to the file's exact growth, and a team's lines add up to
   its bill.
-- A resource whose match has the same content is never billed or credited, unless its copy was split
-  or merged with another. So one that keeps its path and content isn't, if neither release stores that
-  content twice.
-- A resource whose path and content are both new is billed to its own team as added, for at least its
-  entry. Beyond that, each line's amount, cause and team are only tested, as are which copies are paired
-  in a split or a merge, and which bytes are the overhead's.
-- A team's Growth is the change in what its own resources pay, and its budget is the one in the
-  ownership list, or 0.
 - The budget check passes exactly when no team is billed more than its budget, nor the overhead if it
-  has one. That the command gives it the new release's list and `--overhead`, and exits accordingly, is
-  only tested.
+  has one.
+- A resource that's matched to one with the same content is never billed or credited, unless its copy
+  was split or merged with another. So one that keeps its path and content is free, if neither release
+  stores that content twice. A rename isn't covered if its old path is used again, or if it replaces a
+  resource that was at its new path.
+- A resource whose path and content are both new is billed to its own team as added, for at least the
+  12 bytes of its entry.
 
-The proofs stop before the text. The whole report, bill and map are tested against a slow model
-(src/model.tests), on generated releases that have any alignment, repeated and unused contents, and
-changing owners. That also tests the causes other than "added", and the parts of the overhead.
+**That a team is billed the right amount is only tested.** No proof says that a new or edited payload
+is billed to its users and not to the overhead, how it's divided, who gets a credit, or who pays for a
+split or a merge.
+
+### Files
+- A name list is refused unless it has the bundle's build number, and names exactly the ids of its
+  tables and resources. So is one that gives two resources the same path.
+- Only `sample` writes files.
+
+### The tests
+The whole report, bill and map are tested against a slow model (src/model.tests), on generated releases
+that have any alignment, repeated and unused contents, and changing owners. The causes other than
+"added", and the parts of the overhead, are only checked by tests.
 
 These are only tested too: that renaming a feature changes no team's share, growth or verdict in
-`compare`, that a bundle is refused exactly if it breaks the format, that really removing a feature
-frees what was promised, and that a sample appears whole or not at all. A bundle has no checksum, so
-damage that keeps to the format, such as a changed byte in a payload, isn't noticed.
+`compare`, that a bundle is refused exactly if it breaks the format, that valid lists are accepted, that
+really removing a feature frees what was promised, and that a sample appears whole or not at all. A
+bundle has no checksum, so damage that keeps to the format, such as a changed byte in a payload, isn't
+noticed.
 
 Positions in lists, and sums that might overflow, are checked as the program runs. No proof rules out
 a crash.
