@@ -1,5 +1,94 @@
 # Reviews
 
+## 2027-01-07, of 76997b1
+**One bug found.** This review looked where the one below didn't, and that one's ten points still stand.
+
+In the examples, the alignment is 1, and both releases have this ownership list unless it says otherwise:
+
+    team desktop 100
+    team media 100
+    feature tabs desktop tabs
+    feature video media video
+
+### Bug: renames alone can fail `bill`, over a team that did nothing, if a content is stored more than once
+**Input.** Both releases have the same `bundle.rsb`, byte for byte. It has three payloads, each with the
+same 50,000 bytes, and five resources with tag 1. Only four lines of `names.txt` differ:
+
+| Payload | Path in OLD | Path in NEW |
+|-|-|-|
+| 0 | `tabs/a` | `tabs/y` |
+| 1 | `tabs/b` | `tabs/w` |
+| 1 | `tabs/c` | `tabs/z` |
+| 2 | `tabs/d` | `tabs/x` |
+| 0 | `video/font` | `video/font` |
+
+**The right answer** is a bill of 0 for both teams, with no lines, and exit code 0. By rule 9, a resource
+that keeps its content is never billed or credited, whatever happens to its path, unless its copy was
+split or merged. No copy was, and no old path is used again. The matching agrees that all five keep their
+content, and `compare` gives both teams 0.
+
+**What it did.** `bill OLD NEW` gave no warning, exited with 1, and printed:
+
+    Team        Growth   Billed  Budget  Verdict
+    media            0  +25,002     100  OVER by 24,902
+    desktop          0  -25,002     100  ok
+    (overhead)       0        0
+    Total            0        0
+
+    media: +25,002
+      +25,002  copies  video/font
+
+    desktop: -25,002
+      -50,004  copies  tabs/z
+      +25,002  copies  tabs/y
+
+If the new names are `w`, `x`, `y` and `z`, in that order, it bills nothing. Two stored copies are enough
+to show it:
+
+- `tabs/a` and `tabs/b` share one copy, and `tabs/c` has the other. They become `tabs/x`, `video/y` and
+  `tabs/z`, and keep their copies. The file's size is the same, but `desktop` is billed 50,004 for `tabs/z`,
+  and the exit code is 1.
+- `tabs/i` has one copy, and `tabs/z` shares the other with `player/x`, which is `media`'s. They become
+  `tabs/h` and `tabs/e`. The totals are 0, but `tabs/h` is billed 50,004 and `tabs/e` is credited as much.
+
+It never happened when each content was stored once, as in `sample`, or when the resources kept their last
+names. These figures are what NOTES.md's rules for ties and for pairing copies give, and the owner chose
+those. So they conflict with rule 9 here, and the owner may prefer a new limit to a change. It's listed as a
+bug since the owner called it a fault before, when a rename failed another team in an identical bundle.
+
+### What was tried
+- 57,000 drawn pairs in which resources were only renamed or moved. These found the bug.
+- 8,000 drawn pairs against a new model of the *whole text* of `compare` and `bill`: the order of rows, the
+  table of causes, each line's detail, the overhead's section, `--top`, `--overhead`, and the columns with
+  wide and combining characters. Every byte and exit code agreed.
+- Every printable ASCII character, and every character from U+00A0 up, in a name. Only the line separators,
+  the direction marks and 128 private-use characters are refused.
+- Odd options and arguments, odd folder names, folders reached through links, and links between releases.
+- Four runs of `sample` on one folder at once (just one ever wins, and its folder is whole), a user's files
+  under its temporary name (kept), and a limit on file size (exit code 3, and nothing is left).
+- A reader that waits over five minutes, a run that's suspended for 70 s, a closed or full standard error,
+  200,000 warnings, and a release that's replaced during a run (see point 3).
+- Half a million each of ids with equal low bits, features, listed paths, equal copies and deep empty
+  tables, and 200,000 paths of 1,000 bytes. None took over 8 s. The last took 4 GB with `compare --all`.
+
+### For the owner to decide
+Each of these was seen, and follows from the written rules.
+
+1. **A handover isn't free in `bill` if a file's name changes with its content,** as it does with a hash in
+   the name. The path `pdf` goes from feature `tabs` to `video`, and `pdf/v-1a.js` (50,000 bytes) becomes
+   `pdf/v-2b.js` (50,001). The file grows by 1, but `media` is billed 50,017, `desktop` is credited 50,016,
+   and the exit code is 1. README.md says that "handovers cost nothing there", with no limit. Should the
+   credit go to whoever owns the removed path in NEW?
+2. **A team is billed for bytes that were already in the file, if nothing used them.** OLD has an unused
+   payload of 50,000 bytes, and NEW adds `tabs/b` to point at it. The file grows by 12, but `desktop` is
+   billed 50,016. README.md says that `bill` is for "just the bytes that came or went".
+3. **An empty ownership list is accepted with no warning.** Everything goes to `(unowned)`, so any growth
+   fails the gate under that name. While a script kept copying releases over NEW, 17 of 300 runs printed
+   such a report. The others were right or were refused. Should a list with no team be refused?
+4. **A release can raise its own budget, and the report doesn't say that it changed.** `tabs/a` grows by
+   49,999 as NEW's list takes `desktop` from 100 to 100,000. `bill` shows only the new budget, and exits
+   with 0. Should it show the old one too?
+
 ## 2027-01-07, of 6afc299
 **No bug found.**
 
