@@ -772,6 +772,169 @@ test "a rename whose old path is used again is billed as the matching sees it" w
   )
 }
 
+const two_teams = """
+  team desktop 100
+  team media 100
+  feature tabs desktop tabs
+  feature video media video
+  """
+
+test "renames alone bill nobody, though a content is stored three times" with scenarios {
+  font = "a".repeat(each(300, 50_000))
+  before = plans.spelled_out(
+    1,
+    [
+      ("tabs", :nested_table),
+      ("tabs/a", :payload(0)),
+      ("tabs/b", :payload(1)),
+      ("tabs/c", :payload(1)),
+      ("tabs/d", :payload(2)),
+      ("video", :nested_table),
+      ("video/font", :payload(0)),
+    ],
+    two_teams,
+    [font, font, font],
+  )
+
+  after = release.Files { ..before, names: "build 1\n1 tabs\n2 y\n3 w\n4 z\n5 x\n6 video\n7 font" }
+  expected = """
+    From build 1 to build 1: 0 bytes
+
+    Team        Growth  Billed  Budget  Verdict
+    desktop          0       0     100  ok
+    media            0       0     100  ok
+    (overhead)       0       0
+    Total            0       0
+    """
+  with_tool(() => expect_bill(before, after, 0, expected))
+}
+
+test "a move onto an existing path isn't billed for the copy that moved" with scenarios {
+  font = "f".repeat(50_000)
+  before = plans.spelled_out(
+    1,
+    [
+      ("tabs", :nested_table),
+      ("tabs/font", :payload(0)),
+      ("video", :nested_table),
+      ("video/font", :payload(1)),
+    ],
+    two_teams,
+    [font, "0123456789"],
+  )
+
+  after = plans.spelled_out(
+    2,
+    [("tabs", :nested_table), ("video", :nested_table), ("video/font", :payload(0))],
+    two_teams,
+    [font],
+  )
+
+  expected = """
+    From build 1 to build 2: -26 bytes
+
+    Team         Growth  Billed  Budget  Verdict
+    desktop     -50,016     -12     100  ok
+    media       +49,990     -14     100  ok
+    (overhead)        0       0
+    Total           -26     -26
+
+    desktop: -12
+      -12  removed  tabs/font
+
+    media: -14
+      -14  edited  video/font
+    """
+  with_tool(() => expect_bill(before, after, 0, expected))
+}
+
+test "nor is a move whose old path is used again, and padding goes with its copy" with scenarios {
+  (font, clip) = ("a".repeat(300), "c".repeat(520))
+  before = plans.spelled_out(
+    1,
+    [
+      ("tabs", :nested_table),
+      ("tabs/font", :payload(0)),
+      ("tabs/a", :payload(2)),
+      ("video", :nested_table),
+      ("video/font", :payload(1)),
+    ],
+    two_teams,
+    [font, "0123456789", clip],
+    alignment: 16,
+  )
+
+  after = plans.spelled_out(
+    2,
+    [
+      ("video", :nested_table),
+      ("video/font", :payload(0)),
+      ("video/a", :payload(1)),
+      ("tabs", :nested_table),
+      ("tabs/a", :payload(2)),
+    ],
+    two_teams,
+    [font, clip, "new"],
+    alignment: 16,
+  )
+
+  expected = """
+    From build 1 to build 2: 0 bytes
+
+    Team        Growth  Billed  Budget  Verdict
+    desktop       -833      +4     100  ok
+    media         +826      -4     100  ok
+    (overhead)      +7       0
+    Total            0       0
+
+    desktop: +4
+      +16  edited   tabs/a
+      -12  removed  tabs/font
+
+    media: -4
+      -16  edited  video/font
+      +12  added   video/a
+    """
+  with_tool(() => expect_bill(before, after, 0, expected))
+}
+
+test "when a content gains or loses a copy, the last path is billed or credited" with scenarios {
+  (font, clip) = ("a".repeat(300), "c".repeat(520))
+  owners = two_teams.replace("video", "album")
+  entries: List<(Str, plans.Body)> = [
+    ("tabs", :nested_table),
+    ("tabs/a", :payload(0)),
+    ("tabs/b", :payload(1)),
+    ("tabs/c", :payload(3)),
+    ("tabs/d", :payload(5)),
+    ("album", :nested_table),
+    ("album/b", :payload(2)),
+    ("album/c", :payload(4)),
+  ]
+  before = plans.spelled_out(1, entries, owners, [font, "1", "2", clip, clip, "3"])
+  after = plans.spelled_out(2, entries, owners, ["4", font, font, "5", "6", clip])
+  expected = """
+    From build 1 to build 2: -220 bytes
+
+    Team        Growth  Billed  Budget  Verdict
+    media         -220       0     100  ok
+    desktop          0    -220     100  ok
+    (overhead)       0       0
+    Total         -220    -220
+
+    media: 0
+      -5  edited  album/b
+      +5  edited  album/c
+
+    desktop: -220
+      -519  edited  tabs/c
+      +299  edited  tabs/b
+        +5  edited  tabs/a
+        -5  edited  tabs/d
+    """
+  with_tool(() => expect_bill(before, after, 0, expected))
+}
+
 test "the sample's bill is the same whatever its ids" with scenarios {
   expected = """
     From build 4100 to build 4101: +100,086 bytes
