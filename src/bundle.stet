@@ -48,6 +48,13 @@ pub type Bundle {
 }
   claim @parts.sum(part => part.size) == @size
 
+  // Resources that read the same payload or string have the same content.
+  claim every a in @resources {
+    every b in @resources {
+      if a.parts.last() == b.parts.last() { a.content == b.content }
+    }
+  }
+
 pub table Problem | message: Str {
   not_a_bundle    | "this isn't a resource bundle"
   cut_short       | "the file ends too soon"
@@ -95,6 +102,11 @@ fn Reader.skip_padding(edit self, alignment: u32) {
 
 // A payload or a string.
 data Blob { part: Size, content: Content }
+
+// True if each blob is a part of its own, from `start` up to but not including `end`.
+spec fn are_between(start: Int, end: Int, blobs: [Blob]) -> Bool {
+  blobs.all_distinct(blob => blob.part) and every blob in blobs { start <= blob.part < end }
+}
 
 fn Reader.next_blob(edit self, kind: Kind) -> Blob {
   offset = @offset
@@ -149,8 +161,18 @@ fn Reader.read_directory(edit self, top_count: u32) -> Directory {
 
 fn Entry.damage(self, problem: Problem) -> Damage { Damage { offset: @offset, problem } }
 
+spec fn reads_one_of(blobs: [Blob], resource: Resource) -> Bool {
+  any blob in blobs {
+    resource.parts.last() == blob.part and resource.content == blob.content
+  }
+}
+
 // Follows an entry to its content. Returns none for a table.
 fn resolve(entry: Entry, directory: Directory, payloads: [Blob], strings: [Blob]) -> Resource? {
+  claim if succeeds and result is some(resource) {
+    reads_one_of(payloads, resource) or reads_one_of(strings, resource)
+  }
+
   if entry.tag == :nested_table { return none }
 
   var parts: List<Size> = [entry.part], target = entry
@@ -186,11 +208,20 @@ pub fn parse(bytes: [u8]) -> Bundle {
 
   var payloads = List<Blob>(), strings = List<Blob>()
   for _ in 0..payload_count {
+    invariant are_between(0, reader.parts.size, payloads)
+
     payloads.push(reader.next_blob(:payload))
     reader.skip_padding(alignment)
   }
 
-  for _ in 0..string_count { strings.push(reader.next_blob(:string)) }
+  spec pool_start = reader.parts.size
+  for _ in 0..string_count {
+    invariant pool_start <= reader.parts.size
+      and are_between(pool_start, reader.parts.size, strings)
+
+    strings.push(reader.next_blob(:string))
+  }
+
   directory = reader.read_directory(top_count)
   if reader.offset < bytes.size {
     fail Damage { offset: reader.offset, problem: :trailing_bytes }
@@ -198,5 +229,6 @@ pub fn parse(bytes: [u8]) -> Bundle {
 
   resources =
     directory.entries.filter_map((_, entry) => resolve(entry, directory, payloads, strings))
+  prove every each in resources { reads_one_of(payloads, each) or reads_one_of(strings, each) }
   Bundle { build, size: bytes.size, parts: reader.parts, tables: directory.tables, resources }
 }

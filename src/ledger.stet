@@ -31,6 +31,13 @@ pub type Ledger {
   claim @accounts.all_distinct(account => account.path)
   claim @copies.size == @accounts.size and are_grouped_by_feature(owners_of(@accounts))
 
+  // A copy has one content.
+  claim every a, first in @accounts {
+    every b, second in @accounts {
+      if @copies[a] == @copies[b] { first.content == second.content }
+    }
+  }
+
   // An account's share is what that resource pays for the parts, and nothing else.
   claim every payer, account in @accounts { account.share == charged_to(payer, @parts) }
 

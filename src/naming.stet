@@ -26,6 +26,11 @@ pub type Named {
 }
   claim is_sorted_by_owner(@resources) and has_one_team_per_feature(@resources)
   claim @resources.all_distinct(resource => resource.path)
+  claim every a in @resources {
+    every b in @resources {
+      if a.parts.last() == b.parts.last() { a.content == b.content }
+    }
+  }
 
 // True if `a` comes first by its team's name, or within one team by its feature's.
 pub spec fn comes_before(a: Owner, b: Owner) -> Bool {
