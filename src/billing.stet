@@ -4,7 +4,7 @@ part proofs/billing
 import ./bundle { Content, entry_size }
 import ./changes { Cause, Change }
 import ./comparison { is_unlike_all, share_of }
-import ./ledger { Account, Ledger }
+import ./ledger { Account, Ledger, copy_count }
 import ./matching
 import ./owners { Budget, Owners }
 import ./pairing
@@ -180,12 +180,45 @@ spec fn is_stored_once(content: Content, books: Ledger) -> Bool {
   }
 }
 
+// What a line has for the resource's own entry. The rest of it is for copies.
+spec fn entry_bytes(line: Change) -> Int {
+  match line.cause {
+    :added => 12
+    :removed => -12
+    else => 0
+  }
+}
+
+// True if the new resource at this path has a content that gained a copy.
+spec fn has_gained_copy(path: Str, before: Ledger, after: Ledger) -> Bool {
+  any now in after.accounts {
+    now.path == path and copy_count(now.content, after) > copy_count(now.content, before)
+  }
+}
+
+// True if the resource at this path, in either release, has a content that lost a copy.
+spec fn has_lost_copy(path: Str, before: Ledger, after: Ledger) -> Bool {
+  any account in before.accounts + after.accounts {
+    account.path == path
+      and copy_count(account.content, after) < copy_count(account.content, before)
+  }
+}
+
 pub fn bill(before: Ledger, after: Ledger, new_owners: Owners, overhead_budget: Budget?) -> Bill {
   // Rule 8.
   claim total_billed(result.teams) + result.overhead == after.size - before.size
   claim are_bills_itemized(result.teams)
 
-  // Rule 9.
+  // Rule 9. Whatever the paths and the matching, only a content that gained a copy is billed, and
+  // only one that lost a copy is credited.
+  claim every _, team in result.teams {
+    every line in team.lines {
+      (line.bytes <= entry_bytes(line) or has_gained_copy(line.path, before, after))
+        and (line.bytes >= entry_bytes(line) or has_lost_copy(line.path, before, after))
+    }
+  }
+
+  // And a resource whose own copy was neither split nor merged is always free.
   claim if matching.find_partners(before.accounts, after.accounts) returns partners {
     every was, old_account in before.accounts {
       every now, new_account in after.accounts {

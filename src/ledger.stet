@@ -53,6 +53,18 @@ spec fn charged_to(payer: Int, parts: [PaidPart]) -> Int {
   parts.sum(part => bytes_from(payer, part.payments))
 }
 
+// True if the part at this position is a copy of the content, and some resource uses it.
+pub spec fn is_copy_of(content: Content, position: Int, books: Ledger) -> Bool {
+  any user, account in books.accounts {
+    account.content == content and books.copies.get(user) is some(used) and used == position
+  }
+}
+
+// How many copies of the content the release uses.
+pub spec fn copy_count(content: Content, books: Ledger) -> Int {
+  range_list(0, books.parts.size).count(position => is_copy_of(content, position, books))
+}
+
 // True if each account stands for the resource at the same position.
 pub spec fn are_accounts_of(accounts: [Account], resources: [Resource]) -> Bool {
   accounts.size == resources.size and every position, account in accounts {

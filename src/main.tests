@@ -1104,6 +1104,27 @@ test "whoever stays is never billed, whatever their ids, owners, padding and sha
   })
 }
 
+test "nobody is billed when resources trade their copies" (seed: u64, deal: u64) with scenarios {
+  before = with_copies_dealt(plans.draw(seed), deal)
+  var rng = random.new(deal), after = copy before
+  var bodies = before.entries.map(entry => copy entry.body).filter(is_stored)
+  rng.shuffle(edit bodies)
+  for edit entry in after.entries {
+    if is_stored(entry.body) { entry.body = bodies.pop() else panic("there's one for each") }
+  }
+
+  with_tool(() => {
+    write_release("old", before.files())
+    write_release("new", after.files())
+    outcome = run_command("bill old new --overhead 0")
+
+    // There's a headline and the table of teams, and no team has a section.
+    expect outcome.exit_code == 0 and tables_in(outcome.stdout).size == 2
+  })
+}
+
+fn is_stored(body: plans.Body) -> Bool { body is :payload(_) | :string(_) }
+
 fn expect_report(before: release.Files, after: release.Files, expected: Str) {
   write_release("old", before)
   write_release("new", after)
