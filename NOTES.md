@@ -25,10 +25,10 @@
    verdict.
 8. The teams' bills plus `(overhead)`'s add up to the file's exact growth, and a team's lines add up to
    its bill.
-9. A resource that keeps its content is never billed or credited, whatever happens to its id, path,
-   owner or sharers, unless its copy was split or merged with another. The matching decides what keeps
-   its content, so this doesn't cover a rename whose old path is used again. If `a` becomes `b` and `b`
-   becomes `c`, then `a` is credited as removed, and `b` and `c` are billed as edited and added.
+9. If both releases use equally many copies of some content, nobody is billed or credited for them,
+   whatever happens to their users' ids, paths, owners or sharers. When that number changes, the paths
+   decide who's billed or credited, but it's never a resource that's matched to one with the same
+   content, unless its copy was split or merged with another.
 
 ## Other rules
 - A team's growth, which its budget limits in `compare`, is the whole change in its share. That includes
@@ -59,7 +59,9 @@
   declare has a budget of 0. Overhead has no budget unless `bill --overhead` gives it one, and may be
   billed exactly that too.
 - `bill` pairs copies by taking NEW's resources in order of path. Where one's match has the same
-  content, their two copies are paired, unless either already is. Nothing else pairs copies.
+  content, their two copies are paired, unless either already is. Then, for each content, each
+  release's copies that are still unpaired are listed in order of the first path that uses each. The
+  first is paired with the first, and so on, until either list ends.
 - An unpaired copy and its padding are divided as one amount, with the owners of its own release.
 - A matched resource's bill, less its credit, goes to its team in NEW, as an added one's bill does. A
   removed resource's credit goes to the team that NEW's ownership list gives its feature, even on a

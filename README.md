@@ -106,21 +106,23 @@ The sample's begins like this. Growth is `compare`'s, and the verdict is on Bill
 
 Resources are matched as in `compare`. An added one is billed 12 bytes for its entry, and a removed one
 is credited 12. A *copy* is a stored payload or string that some resource uses, with its size and its
-padding. A resource that keeps its content pairs its old copy with its new one, and paired copies cost
-no team anything. Each other copy is billed to its users in NEW, or credited to its users in OLD, and
-is divided like any shared bytes. The change in all other bytes, such as the padding of paired copies,
-is billed to `(overhead)`. [NOTES.md](NOTES.md) says which team gets each amount.
+padding. A resource that keeps its content pairs its old copy with its new one, and the copies that are
+left are paired by content. Paired copies cost no team anything. Each other copy is billed to its users
+in NEW, or credited to its users in OLD, and is divided like any shared bytes. The change in all other
+bytes, such as the padding of paired copies, is billed to `(overhead)`. [NOTES.md](NOTES.md) says which
+copies are paired, and which team gets each amount.
 
 A line's cause is `added`, `removed`, `edited`, or `copies` if the resource kept its content but its
 copy was split or merged with another. There are three limits:
 
-- When a shared copy is split in two, the bundles can't show who did it, so the paths decide who pays.
-  The resource that comes first by path keeps the old copy, and the other copy's users are billed.
+- When the number of a content's copies changes, the bundles can't show who did it, so the paths decide
+  who's billed or credited. If a shared copy is split in two, the resource that comes first by path
+  keeps the old copy, and the other copy's users are billed.
 - An edited copy is a new copy, so those who still use it pay for all of it, even if others just left.
   They're only credited their own share of the old one.
-- The matching decides what keeps its content, so a rename whose old path is used again is billed. Rename
-  `tabs/a` to `tabs/b` and `tabs/b` to `tabs/c`, and the bill has `tabs/a` removed, `tabs/b` edited and
-  `tabs/c` added.
+- A rename whose old path is used again doesn't pay for its copy, but its entries show as removed and
+  added. Rename `tabs/a` to `tabs/b` and `tabs/b` to `tabs/c`, and `tabs/a` is credited 12 bytes and
+  `tabs/c` is billed 12.
 
 ## What's proved, and what's only tested
 The proofs are about the computed figures, for every run that gets as far as a result. The steps before
@@ -164,10 +166,12 @@ Two contents count as the same if they have the same size and SHA-256.
   its bill.
 - The budget check passes exactly when no team is billed more than its budget, nor the overhead if it
   has one.
+- Apart from the 12 bytes of an added or removed entry, a line only bills a resource if NEW uses more
+  copies of its content than OLD did, and only credits one if NEW uses fewer. So where both use equally
+  many, renames and moves cost nothing for those copies, whatever they're matched to.
 - A resource that's matched to one with the same content is never billed or credited, unless its copy
   was split or merged with another. So one that keeps its path and content is free, if neither release
-  stores that content twice. A rename isn't covered if its old path is used again, or if it replaces a
-  resource that was at its new path.
+  stores that content twice.
 - A resource whose path and content are both new is billed to its own team as added, for at least the
   12 bytes of its entry.
 

@@ -59,6 +59,7 @@ fn lines_for(
   proved require matching.is_pairing(partners, before, after)
   proved require credits.size == before.size and charges.size == after.size
   proved require every charge in charges { charge >= 0 }
+  proved require every credit in credits { credit >= 0 }
 
   claim result.sum(line => line.bytes)
     == charges.sum() - credits.sum() + entry_size * (after.size - before.size)
@@ -67,6 +68,7 @@ fn lines_for(
     is_called_for(line, before, after, partners, credits, charges)
   }
 
+  claim every line in result { is_within_copies(line, before, after, credits, charges) }
   claim every index, now in after {
     if partners[index] is none {
       any line in result { adds(now, line) }
@@ -257,6 +259,21 @@ pub fn bill(before: Ledger, after: Ledger, new_owners: Owners, overhead_budget: 
   gone = before.divide_copies(paired.before)
   come = after.divide_copies(paired.after)
   lines = lines_for(before.accounts, after.accounts, partners, gone.shares, come.shares, new_owners)
+  prove every index, now in after.accounts {
+    come.shares[index] == 0 or copy_count(now.content, after) > copy_count(now.content, before)
+  }
+
+  prove every position, was in before.accounts {
+    gone.shares[position] == 0 or copy_count(was.content, after) < copy_count(was.content, before)
+  }
+
+  prove every line in lines {
+    line.bytes <= entry_bytes(line) or has_gained_copy(line.path, before, after)
+  }
+
+  prove every line in lines {
+    line.bytes >= entry_bytes(line) or has_lost_copy(line.path, before, after)
+  }
 
   var teams = unbilled_teams(before.accounts, after.accounts, new_owners.budgets)
   file_lines(edit teams, lines)

@@ -58,10 +58,9 @@ test "a removed resource that nobody owned is credited to nobody" {
     == ["(unowned) -28 removed stray"]
 }
 
-test "a rename whose old path is used again is billed as it's matched" {
+test "a rename whose old path is used again only pays for its entry" {
   (first, second) = (payload(16), payload(48))
   billed =
     bill_for([("tabs/a", first), ("tabs/b", second)], [("tabs/b", first), ("tabs/c", second)])
-  expect billed.lines()
-    == ["desktop -32 edited tabs/b", "desktop 60 added tabs/c", "desktop -28 removed tabs/a"]
+  expect billed.lines() == ["desktop 12 added tabs/c", "desktop -12 removed tabs/a"]
 }

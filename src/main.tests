@@ -736,7 +736,7 @@ test "the paths decide who pays for a split, and who's credited for a merge" wit
   with_tool(() => expect_bill(before, after, 1, expected))
 }
 
-test "a rename whose old path is used again is billed as the matching sees it" with scenarios {
+test "a rename whose old path is used again shows just its entries" with scenarios {
   owners = "team desktop 0\nfeature tabs desktop tabs"
   payloads: List<Text> = ["x".repeat(10), "y".repeat(50)]
   before: List<(Str, plans.Body)> = [
@@ -758,9 +758,8 @@ test "a rename whose old path is used again is billed as the matching sees it" w
     Total            0       0
 
     desktop: 0
-      +66  added    tabs/c
-      -40  edited   tabs/b
-      -26  removed  tabs/a
+      -12  removed  tabs/a
+      +12  added    tabs/c
     """
   with_tool(
     () => expect_bill(

@@ -402,6 +402,13 @@ fn copy_of(stretches: [Stretch], path: Str) -> Size {
   stretches.find_where(stretch => stretch.readers.has(path)) else panic("a resource has a content")
 }
 
+// These are in order of the first path that uses each.
+fn copies_with(content: Str, plan: Plan) -> List<Size> {
+  users = holdings_of(plan).filter(holding => holding.content == content)
+  paths = users.map(holding => copy holding.path).sorted()
+  Set.of(paths.map(path => copy_of(stretches_of(plan), path))).keys()
+}
+
 // Each pair has an old copy and a new one.
 fn copy_pairs(before: Plan, after: Plan) -> List<(Size, Size)> {
   news = holdings_of(after)
@@ -412,6 +419,14 @@ fn copy_pairs(before: Plan, after: Plan) -> List<(Size, Size)> {
     pair = (copy_of(stretches_of(before), was.path), copy_of(stretches_of(after), now.path))
     if was.content == now.content and pairs.all(made => made.0 != pair.0 and made.1 != pair.1) {
       pairs.push(pair)
+    }
+  }
+
+  for content in Set.of(news.map(holding => copy holding.content)).keys() {
+    gone = copies_with(content, before).filter(at => pairs.all(made => made.0 != at))
+    come = copies_with(content, after).filter(at => pairs.all(made => made.1 != at))
+    for place, at in gone {
+      if come.get(place) is some(partner) { pairs.push((at, partner)) }
     }
   }
 

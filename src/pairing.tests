@@ -31,9 +31,6 @@ expect paired_payloads("", "") == "[] > []"
 expect paired_payloads("a=0", "a=1") == "[0] > [1]"
 expect paired_payloads("a=0 b=0", "c=1") == "[0] > [1]"
 
-// Equal content alone doesn't pair copies.
-expect paired_payloads("a=0 b=2", "a=2 b=0") == "[] > []"
-
 // In a split or a merge, the first path decides.
 expect paired_payloads("a=0 b=0", "a=1 b=0") == "[0] > [1]"
 expect paired_payloads("a=1 b=0", "a=0 b=0") == "[1] > [0]"
@@ -44,5 +41,14 @@ expect paired_payloads("a=1 b=0", "b=0 c=0") == "[0] > [0]"
 // A copy that lost out can still be paired through a later resource.
 expect paired_payloads("a=0 b=0 c=1", "a=0 b=1 c=1") == "[0, 1] > [0, 1]"
 
-// But an early pair isn't undone to make room for more.
-expect paired_payloads("a=0 b=0 c=1", "a=0 b=1 c=0") == "[0] > [0]"
+// The copies that are left are paired by content.
+expect paired_payloads("a=0 b=2", "a=2 b=0") == "[0, 2] > [0, 2]"
+expect paired_payloads("a=0 b=0 c=1", "a=0 b=1 c=0") == "[0, 1] > [0, 1]"
+expect paired_payloads("a=0", "a=2") == "[] > []"
+
+// If one release has more of them, the first path that uses each decides.
+expect paired_payloads("a=1 b=0 c=1", "a=2 b=2 c=2 d=0") == "[1] > [0]"
+expect paired_payloads("a=2 b=2 c=2 d=0", "a=1 b=0 c=1") == "[0] > [1]"
+
+// But a resource that keeps its content comes before that.
+expect paired_payloads("a=2 b=0", "a=0 b=1") == "[0] > [1]"

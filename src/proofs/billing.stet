@@ -22,6 +22,23 @@ spec fn is_called_for(
     }
 }
 
+// True if the line only goes beyond its entry's bytes for a resource that has a charge or a credit.
+spec fn is_within_copies(
+  line: Change,
+  before: [Account],
+  after: [Account],
+  credits: [Int],
+  charges: [Int],
+) -> Bool {
+  (line.bytes <= entry_bytes(line)
+      or any index, now in after { now.path == line.path and charges.get(index) != 0 })
+    and (line.bytes >= entry_bytes(line) or any position, was in before {
+      credits.get(position) != 0
+        and (was.path == line.path
+          or any now in after { now.path == line.path and now.content == was.content })
+    })
+}
+
 spec fn is_filed(line: Change, teams: Teams) -> Bool {
   teams.get(line.team) is some(team) and team.lines.has(line)
 }
