@@ -934,6 +934,95 @@ test "when a content gains or loses a copy, the last path is billed or credited"
   with_tool(() => expect_bill(before, after, 0, expected))
 }
 
+test "a handover isn't billed when a file's name changes with its content" with scenarios {
+  before = plans.spelled_out(
+    1,
+    [("pdf", :nested_table), ("pdf/v-1a.js", :payload(0))],
+    "team desktop 100\nteam media 100\nfeature tabs desktop pdf",
+    ["a".repeat(50_000)],
+  )
+
+  after = plans.spelled_out(
+    2,
+    [("pdf", :nested_table), ("pdf/v-2b.js", :payload(0))],
+    "team desktop 100\nteam media 100\nfeature tabs desktop\nfeature video media pdf",
+    ["b".repeat(50_001)],
+  )
+
+  expected = """
+    From build 1 to build 2: +1 bytes
+
+    Team         Growth  Billed  Budget  Verdict
+    media       +50,017      +1     100  ok
+    desktop     -50,016       0     100  ok
+    (overhead)        0       0
+    Total            +1      +1
+
+    media: +1
+      +50,017  added    pdf/v-2b.js
+      -50,016  removed  pdf/v-1a.js
+    """
+  with_tool(() => expect_bill(before, after, 0, expected))
+}
+
+test "a credit goes by the new list's path, unless the old list had a longer one" with scenarios {
+  teams = "team desktop 100\nteam media 100\n"
+  before = plans.spelled_out(
+    1,
+    [
+      ("pdf", :nested_table),
+      ("pdf/v-1a.js", :payload(0)),
+      ("tabs", :nested_table),
+      ("tabs/help", :nested_table),
+      ("tabs/help/1a", :payload(1)),
+      ("tabs/clips", :nested_table),
+      ("tabs/clips/x", :payload(2)),
+      ("tabs/z", :payload(4)),
+      ("misc", :nested_table),
+      ("misc/1a", :payload(3)),
+    ],
+    teams + "feature tabs desktop tabs pdf\nfeature clips media tabs/clips\n",
+    ["a".repeat(300), "h".repeat(50), "k".repeat(70), "m".repeat(20), "z"],
+  )
+
+  after = plans.spelled_out(
+    2,
+    [
+      ("pdf", :nested_table),
+      ("pdf/v-2b.js", :payload(0)),
+      ("tabs", :nested_table),
+      ("tabs/help", :nested_table),
+      ("tabs/help/2b", :payload(1)),
+      ("tabs/z", :payload(3)),
+      ("misc", :nested_table),
+      ("misc/2b", :payload(2)),
+    ],
+    teams + "feature tabs desktop tabs\nfeature video media pdf tabs/help misc\n",
+    ["a".repeat(300) + "!", "h".repeat(52), "m".repeat(24), "z"],
+  )
+
+  expected = """
+    From build 1 to build 2: -91 bytes
+
+    Team        Growth  Billed  Budget  Verdict
+    (unowned)      -36       0       0  ok
+    desktop       -382       0     100  ok
+    media         +339     -79     100  ok
+    (overhead)     -12     -12
+    Total          -91     -91
+
+    media: -79
+      +317  added    pdf/v-2b.js
+      -316  removed  pdf/v-1a.js
+       -86  removed  tabs/clips/x
+       +68  added    tabs/help/2b
+       -66  removed  tabs/help/1a
+       +40  added    misc/2b
+       -36  removed  misc/1a
+    """
+  with_tool(() => expect_bill(before, after, 0, expected))
+}
+
 test "the sample's bill is the same whatever its ids" with scenarios {
   expected = """
     From build 4100 to build 4101: +100,086 bytes
