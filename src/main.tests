@@ -1213,6 +1213,47 @@ test "nobody is billed when resources trade their copies" (seed: u64, deal: u64)
 
 fn is_stored(body: plans.Body) -> Bool { body is :payload(_) | :string(_) }
 
+// Gives each resource a payload of its own that holds the hash. The hash also goes in its name,
+// unless that's one of the `fixed` paths.
+fn with_hashed_files(plan: plans.Plan, hash: Str, fixed: [Text]) -> plans.Plan {
+  var hashed = plans.Plan { ..plan, alignment: 1, payloads: [], strings: [] }
+  for edit entry in hashed.entries {
+    if entry.body == :nested_table { continue }
+    entry.body = :payload(hashed.payloads.size)
+    hashed.payloads.push("{entry.path} {hash}")
+    if not fixed.has(entry.path) { entry.path.add("-{hash}") }
+  }
+
+  hashed
+}
+
+test "files that are replaced at the same size cost no team, whoever takes their paths over" (
+  first: u64,
+  second: u64,
+) with scenarios {
+  before = plans.draw(first)
+  other = plans.draw(second)
+  var after = plans.Plan {
+    ..before,
+    budgets: other.budgets,
+    teams: other.teams,
+    features: other.features,
+  }
+
+  // A handover that only drops a listed path isn't seen, so each of those gets an heir.
+  after.budgets["web"] = 0
+  after.teams["heir"] = "web"
+  for path, _ in before.features { _ = after.features.get_or_insert(path, "heir") }
+
+  listed = after.features.keys()
+  with_tool(() => {
+    write_release("old", with_hashed_files(before, "1a", listed).files())
+    write_release("new", with_hashed_files(after, "2b", listed).files())
+    rows = tables_in(run_command("bill old new").stdout)[1][1..]
+    expect rows.filter(row => row.words().get(2) != "0") == []
+  })
+}
+
 fn expect_report(before: release.Files, after: release.Files, expected: Str) {
   write_release("old", before)
   write_release("new", after)
