@@ -63,10 +63,11 @@
   release's copies that are still unpaired are listed in order of the first path that uses each. The
   first is paired with the first, and so on, until either list ends.
 - An unpaired copy and its padding are divided as one amount, with the owners of its own release.
-- A matched resource's bill, less its credit, goes to its team in NEW, as an added one's bill does. A
-  removed resource's credit goes to the team that NEW's ownership list gives its feature, even on a
-  line with no paths, or to its old team if that feature isn't listed. So renaming a feature can change
-  a bill.
+- A matched resource's bill, less its credit, goes to its team in NEW, as an added one's bill does.
+- A removed resource's credit goes to the team of the longest path that NEW's ownership list has at or
+  above it, even one that's not in the bundle. If there's none, or OLD's list had a longer one, it goes
+  to the team that NEW's list gives its feature, even on a line with no paths, or to its old team if
+  that feature isn't listed. So renaming a feature can change a bill.
 - A bill has `compare`'s teams, with the highest bill first and then by name. A resource whose net
   amount is 0 has no line, and a team with no lines has no section.
 - A path in the ownership list that isn't in the bundle gets a warning, and doesn't change the exit

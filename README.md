@@ -24,9 +24,9 @@ the right number and exactly the right ids is believed, even if it was made for 
   overhead a budget too.
 - `map RELEASE` lists every byte range and who pays for it, as tab-separated values.
 
-Use `bill` to gate a release: handovers cost nothing there, nor does being left alone with a shared
-font, and a new payload's padding counts. Use `compare` to see who holds the file's bytes, why each
-team's share moved, and what removing a feature would save.
+Use `bill` to gate a release: within [its limits](#reading-a-bill), moves and handovers cost nothing
+there, nor does being left alone with a shared font, and a new payload's padding counts. Use `compare`
+to see who holds the file's bytes, why each team's share moved, and what removing a feature would save.
 
 It exits with 1 if a row is over its budget, 2 for a bad argument or input, and 3 if it can't write
 its output. A closed pipe, as with `| head`, ends it with 141.
@@ -113,7 +113,7 @@ bytes, such as the padding of paired copies, is billed to `(overhead)`. [NOTES.m
 copies are paired, and which team gets each amount.
 
 A line's cause is `added`, `removed`, `edited`, or `copies` if the resource kept its content but its
-copy was split or merged with another. There are three limits:
+copy was split or merged with another. There are four limits:
 
 - When the number of a content's copies changes, the bundles can't show who did it, so the paths decide
   who's billed or credited. If a shared copy is split in two, the resource that comes first by path
@@ -123,6 +123,10 @@ copy was split or merged with another. There are three limits:
 - A rename whose old path is used again doesn't pay for its copy, but its entries show as removed and
   added. Rename `tabs/a` to `tabs/b` and `tabs/b` to `tabs/c`, and `tabs/a` is credited 12 bytes and
   `tabs/c` is billed 12.
+- A removed resource's credit follows its listed path, so a file whose name changes with its content
+  can be handed over for free. But a handover that only drops a listed path isn't seen here. If NEW
+  drops `ui/pdf` and leaves it to the owner of `ui`, that team is billed for such a file in full, and
+  the credit goes with the old feature.
 
 ## What's proved, and what's only tested
 The proofs are about the computed figures, for every run that gets as far as a result. The steps before

@@ -47,6 +47,20 @@ spec fn adds(now: Account, line: Change) -> Bool {
     and line.bytes >= 12
 }
 
+// A removed resource's credit goes with its path, unless the old list had a longer path at or above
+// it than the new one has. Otherwise it goes with its feature.
+fn credited_team(was: Account, old_owners: Owners, new_owners: Owners) -> Text {
+  var path: Str = was.path
+  loop {
+    if new_owners.listed_owner(path) is some(owner) { return owner.team }
+    (parent, name) = path.cut_last('/')
+    if name is none or old_owners.features.has(path) { break }
+    path = parent
+  }
+
+  new_owners.teams.get(was.owner.feature) else was.owner.team
+}
+
 // `credits` has what each old resource pays for the unpaired copies, and `charges` each new one.
 fn lines_for(
   before: [Account],
@@ -54,6 +68,7 @@ fn lines_for(
   partners: [Size?],
   credits: [Int],
   charges: [Int],
+  old_owners: Owners,
   new_owners: Owners,
 ) -> List<Change> {
   proved require matching.is_pairing(partners, before, after)
@@ -104,7 +119,7 @@ fn lines_for(
       == so_far.sum(line => line.bytes) - left[..position].sum()
 
     if is_matched[position] { continue }
-    team = new_owners.teams.get(was.owner.feature) else was.owner.team
+    team = credited_team(was, old_owners, new_owners)
     add_line(edit lines, team, :removed, -(entry_size + credits[position]), was.path)
   }
 
@@ -206,7 +221,13 @@ spec fn has_lost_copy(path: Str, before: Ledger, after: Ledger) -> Bool {
   }
 }
 
-pub fn bill(before: Ledger, after: Ledger, new_owners: Owners, overhead_budget: Budget?) -> Bill {
+pub fn bill(
+  before: Ledger,
+  after: Ledger,
+  old_owners: Owners,
+  new_owners: Owners,
+  overhead_budget: Budget?,
+) -> Bill {
   // Rule 8.
   claim total_billed(result.teams) + result.overhead == after.size - before.size
   claim are_bills_itemized(result.teams)
@@ -258,7 +279,9 @@ pub fn bill(before: Ledger, after: Ledger, new_owners: Owners, overhead_budget: 
   paired = pairing.pair_copies(before, after, partners)
   gone = before.divide_copies(paired.before)
   come = after.divide_copies(paired.after)
-  lines = lines_for(before.accounts, after.accounts, partners, gone.shares, come.shares, new_owners)
+  lines = lines_for(
+    before.accounts, after.accounts, partners, gone.shares, come.shares, old_owners, new_owners,
+  )
   prove every index, now in after.accounts {
     come.shares[index] == 0 or copy_count(now.content, after) > copy_count(now.content, before)
   }

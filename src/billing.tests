@@ -1,4 +1,4 @@
-import ./fixtures { draft_of, files_of, ledger_of, payload }
+import ./fixtures { draft_of, files_of, payload }
 import ./packer { Body }
 import ./release { Release }
 
@@ -7,8 +7,9 @@ fn bill_for(
   after: [(Str, Body)],
   new_owners: Str = fixtures.owner_list,
 ) -> Bill {
+  previous = Release.new(files_of(draft_of(before, 1)))
   current = Release.new(files_of(draft_of(after, 2), new_owners))
-  bill(ledger_of(draft_of(before, 1)), current.ledger, current.owners, none)
+  bill(previous.ledger, current.ledger, previous.owners, current.owners, none)
 }
 
 fn Bill.lines(self) -> List<Text> {
@@ -41,11 +42,15 @@ test "those who still use an edited copy pay for all of it" {
   expect billed.lines() == ["desktop 512 edited tabs/font", "media -524 removed video/font"]
 }
 
-test "a removed resource's credit follows its feature, if that's still listed" {
+test "a removed resource's credit follows its path, or else its feature" {
   (listing, team) = each(
     ("feature tabs media tabs", "media"),
     ("feature tabs media", "media"),
-    ("feature strip media tabs", "desktop"),
+    ("feature strip media tabs", "media"),
+    ("feature strip media tabs/icon", "media"),
+    ("feature strip media tab tabs/ tabs/ico tabs/icon/x icon", "desktop"),
+    ("team web 0\nfeature tabs web\nfeature strip media tabs", "media"),
+    ("team web 0\nfeature tabs media tabs\nfeature strip web tabs/icon", "web"),
     ("", "desktop"),
   )
 
@@ -53,9 +58,10 @@ test "a removed resource's credit follows its feature, if that's still listed" {
     == ["{team} -28 removed tabs/icon"]
 }
 
-test "a removed resource that nobody owned is credited to nobody" {
-  expect bill_for([("stray", payload(16))], [], "team media 0\nfeature video media stray").lines()
-    == ["(unowned) -28 removed stray"]
+test "a removed resource that nobody owned is credited to nobody, unless it's listed now" {
+  (path, team) = each(("video", "(unowned)"), ("stray", "media"))
+  expect bill_for([("stray", payload(16))], [], "team media 0\nfeature video media {path}").lines()
+    == ["{team} -28 removed stray"]
 }
 
 test "a rename whose old path is used again only pays for its entry" {

@@ -102,7 +102,7 @@ fn print_comparison(old_folder: cli.File, new_folder: cli.File, options: Compare
 // Returns 1 if a row is over its budget.
 fn print_bill(old_folder: cli.File, new_folder: cli.File, options: BillOptions) -> u8 {
   (before, after) = load_both(old_folder, new_folder)
-  bill = billing.bill(before.ledger, after.ledger, after.owners, options.overhead)
+  bill = billing.bill(before.ledger, after.ledger, before.owners, after.owners, options.overhead)
   top = if options.all { Size.largest() } else { options.top }
   print(add => add(report.render_bill(before, after, bill, top)))
   if bill.is_within_budgets() { 0 } else { 1 }

@@ -448,6 +448,21 @@ fn billable_stretches(plan: Plan, paired: [Size]) -> List<Stretch> {
   stretches
 }
 
+fn longest_listed(plan: Plan, path: Str) -> Text? {
+  above = plan.features.keys().filter(listed => "{path}/".starts_with("{listed}/"))
+  above.max_by(listed => listed.size)
+}
+
+fn credited_team(was: Holding, before: Plan, after: Plan) -> Text {
+  if longest_listed(after, was.path) is some(listed)
+      and not (longest_listed(before, was.path) is some(other) and other.size > listed.size) {
+    return after.teams[after.features[listed]]
+  }
+
+  // A plan's list only has the features that own a path.
+  if after.features.values().has(was.feature) { after.teams[was.feature] } else { was.team }
+}
+
 // Returns what each resource is billed or credited, unless that's 0, and the overhead's bill.
 fn billed_amounts(before: Plan, after: Plan) -> (List<Event>, Int) {
   pairs = copy_pairs(before, after)
@@ -470,14 +485,7 @@ fn billed_amounts(before: Plan, after: Plan) -> (List<Event>, Int) {
 
   for was in olds.filter(each => not found.values().has(each)) {
     credit = 12 + payment(before, gone[copy_of(gone, was.path)], was.path)
-
-    // A plan's list only has the features that own a path.
-    team = if after.features.values().has(was.feature) {
-      after.teams[was.feature]
-    } else {
-      was.team
-    }
-
+    team = credited_team(was, before, after)
     events.push(Event { ..was.event(-credit, "removed", ""), team })
   }
 
