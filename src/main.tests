@@ -1023,6 +1023,21 @@ test "a credit goes by the new list's path, unless the old list had a longer one
   with_tool(() => expect_bill(before, after, 0, expected))
 }
 
+test "an empty ownership list doesn't pass the gate" with scenarios {
+  entries: List<(Str, plans.Body)> = [
+    ("tabs", :nested_table),
+    ("tabs/a", :payload(0)),
+    ("video", :nested_table),
+    ("video/b", :payload(1)),
+  ]
+  size = each(300, 50_000)
+  with_tool(() => {
+    write_release("old", plans.spelled_out(1, entries, two_teams, ["a".repeat(size), "b"]))
+    write_release("new", plans.spelled_out(2, entries, "", ["a", "b".repeat(size)]))
+    expect run_command("bill old new") == refusal("new/owners.txt: no team is declared")
+  })
+}
+
 test "the sample's bill is the same whatever its ids" with scenarios {
   expected = """
     From build 4100 to build 4101: +100,086 bytes
