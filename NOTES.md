@@ -29,6 +29,7 @@
    whatever happens to their users' ids, paths, owners or sharers. When that number changes, the paths
    decide who's billed or credited, but it's never a resource that's matched to one with the same
    content, unless its copy was split or merged with another.
+10. An ownership list that declares no team never gives a report or a map.
 
 ## Other rules
 - A team's growth, which its budget limits in `compare`, is the whole change in its share. That includes

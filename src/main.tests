@@ -89,6 +89,20 @@ test "compare prints nothing if either release is bad" with scenarios {
   })
 }
 
+test "a list with no team never gives an answer" with scenarios {
+  owners = each("", "\n \t\r\n", "# Who owns what\n\n", "# team ui 0", "feature tabs ui icon")
+  with_tool(() => {
+    write_release("good", small_release())
+    write_release("r", release.Files { ..small_release(), owners })
+    for command in ["map r", "compare good r", "compare r good", "bill good r", "bill r good"] {
+      outcome = run_command(command)
+      expect outcome.exit_code == 2 and outcome.stdout.is_empty()
+      expect outcome.stderr.starts_with("accountant: r/owners.txt: ")
+      expect outcome.stderr.contains("no team is declared")
+    }
+  })
+}
+
 test "an owned path that isn't in the bundle gets a warning" with scenarios {
   with_tool(() => {
     write_release("r", release.Files { ..small_release(), owners: "team a 0\nfeature b a icno" })

@@ -52,6 +52,9 @@ pub fn Release.new(files: Files) -> Release {
       and naming.is_list_of(name_list, packed)
   }
 
+  // Rule 10. Every command's answer is made from releases.
+  claim if succeeds { not result.owners.budgets.is_empty() }
+
   // Any other files make a release, whose figures are those of what was read.
   claim if bundle.parse(files.bundle) returns packed
       and names.parse(files.names) returns name_list
