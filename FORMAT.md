@@ -37,7 +37,8 @@ name any other id. A *path* is the names of the tables above an entry and then i
     team desktop 20000
     feature settings desktop settings locales/en/settings.title
 
-- `team NAME BUDGET` declares a team, and how many bytes it may grow by (0 or more).
+- `team NAME BUDGET` declares a team, and how many bytes it may grow by (0 or more). A list has to
+  declare at least one.
 - `feature NAME TEAM PATH...` gives a feature to a team that's declared above it, and lists the
   resources and tables that the feature owns. A table's owner owns all that's in it, unless a longer
   path says otherwise. A feature may take several lines, and a path can only be listed once.

@@ -73,6 +73,8 @@
   amount is 0 has no line, and a team with no lines has no section.
 - A path in the ownership list that isn't in the bundle gets a warning, and doesn't change the exit
   code.
+- An ownership list with no team is refused with `no team is declared`. A line that can't be read is
+  reported instead.
 - A name list with ids that aren't in its bundle is refused with `id N isn't in the bundle`, for the
   lowest of them. Any other fault in either release is reported instead. If both lists have such ids,
   the old release's is reported.

@@ -13,6 +13,8 @@ A release is a folder with a bundle (`bundle.rsb`), its name list (`names.txt`) 
 list (`owners.txt`). [FORMAT.md](FORMAT.md) describes all three. A name list is refused unless it has
 its bundle's build number and names exactly its ids. Nothing else ties the two together, so a list with
 the right number and exactly the right ids is believed, even if it was made for another bundle.
+An ownership list is refused if it declares no team, but one that's cut short after its first team may
+still be believed.
 
 - `sample FOLDER` creates a new folder that holds `old` and `new`. `--seed N` gives other ids, and
   `--extra N` adds about N small resources. Each million of them takes about 0.9 GB of memory.
@@ -186,6 +188,7 @@ split or a merge.
 ### Files
 - A name list is refused unless it has the bundle's build number, and names exactly the ids of its
   tables and resources. So is one that gives two resources the same path.
+- An ownership list is refused unless a team was read from it.
 - Only `sample` writes files.
 
 ### The tests

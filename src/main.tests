@@ -73,7 +73,11 @@ test "bad input is refused, with its file and its place" with scenarios {
     expect run_command("map r") == refusal("r/names.txt: two ids have the path icon")
 
     write_release("r", release.Files { ..good, owners: "feature tabs ui" })
-    expect run_command("map r") == refusal("r/owners.txt: line 1: team ui hasn't been declared")
+    expect run_command("map r")
+      == refusal("r/owners.txt: line 1: team ui hasn't been declared: no team is declared above it")
+
+    write_release("r", release.Files { ..good, owners: "team art 0\nfeature tabs ui" })
+    expect run_command("map r") == refusal("r/owners.txt: line 2: team ui hasn't been declared")
   })
 }
 
@@ -302,10 +306,12 @@ test "an extra id doesn't hide another fault, even in the other release" with sc
     write_release("extra", release_named_by(7, right_names + "0 gone\n"))
     write_release("unnamed", release_named_by(6, "0 gone\n1 tabs\n2 strip.js\n"))
     write_release("twice", release_named_by(6, "0 gone\n1 tabs\n2 strip.js\n3 tabs\n"))
+    write_release("teamless", release.Files { ..release_named_by(7, right_names), owners: "" })
     write_release("good", release_named_by(7, right_names))
     (bad, message) = each(
       ("unnamed", "unnamed/names.txt: id 3 has no name"),
       ("twice", "twice/names.txt: two ids have the path tabs"),
+      ("teamless", "teamless/owners.txt: no team is declared"),
       ("missing", "missing/bundle.rsb: no such file or folder"),
     )
 

@@ -6,7 +6,7 @@ fn pack_paths(paths: [Str]) -> packer.Packed {
   packer.pack(draft)
 }
 
-fn name_with(packed: packer.Packed, name_list: Str, owner_list: Str) -> Named {
+fn name_with(packed: packer.Packed, name_list: Str, owner_list: Str = "team a 0") -> Named {
   name_resources(bundle.parse(packed.bundle), names.parse(name_list), owners.parse(owner_list))
 }
 
@@ -36,7 +36,7 @@ test "a listed path that isn't in the bundle is noticed" {
 
 test "a name list that doesn't fit the bundle is refused" {
   packed = pack_paths(["ui/left", "ui/right"])
-  expect name_with(packed, packed.names.replace("build 5", "build 4"), "") fails :other_build(4, 5)
-  expect name_with(packed, "build 5", "") fails :unnamed(_)
-  expect name_with(packed, packed.names.replace("right", "left"), "") fails :repeated("ui/left")
+  expect name_with(packed, packed.names.replace("build 5", "build 4")) fails :other_build(4, 5)
+  expect name_with(packed, "build 5") fails :unnamed(_)
+  expect name_with(packed, packed.names.replace("right", "left")) fails :repeated("ui/left")
 }

@@ -15,6 +15,10 @@ pub type Owners {
 }
   claim not @teams.has(unowned)
 
+// A list with no team would pool everyone's bytes, so that one team's savings hid another's growth.
+pub data NoTeam {}
+pub const no_team_message = "no team is declared"
+
 pub fn nobody() -> Owner { Owner { team: unowned, feature: unowned } }
 
 // True if the owner's team is the one that has its feature.
@@ -43,7 +47,8 @@ fn Owners.add_feature(edit self, number: Int, owner: Owner, paths: [Str]) {
   proved require owner.feature != unowned
 
   if not @budgets.has(owner.team) {
-    fail BadLine { number, message: "team {owner.team} hasn't been declared" }
+    reason = if @budgets.is_empty() { ": {no_team_message} above it" } else { "" }
+    fail BadLine { number, message: "team {owner.team} hasn't been declared{reason}" }
   }
 
   team = @teams.get_or_insert(owner.feature, owner.team)
@@ -72,6 +77,8 @@ fn parse_name(number: Int, word: Str) -> Label {
 }
 
 pub fn parse(text: Str) -> Owners {
+  claim if succeeds { not result.budgets.is_empty() }
+
   var owners = Owners {}
   word_lines.each_line(text, (number, words) => match words {
     ["team", team, budget] => owners.add_team(number, parse_name(number, team), budget)
@@ -84,6 +91,7 @@ pub fn parse(text: Str) -> Owners {
     }
   })
 
+  if owners.budgets.is_empty() { fail NoTeam {} }
   owners
 }
 

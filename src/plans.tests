@@ -87,7 +87,12 @@ fn Plan.draw_owners(edit self, edit rng: random.Rng) {
     if rng.below(5) > 0 { @budgets[team] = rng.below(4) * rng.below(700) }
   }
 
-  if @budgets.is_empty() { return }
+  // A list has to declare a team, but nothing has to have an owner.
+  if @budgets.is_empty() {
+    @budgets["desktop"] = 0
+    return
+  }
+
   for feature in feature_names { @teams[feature] = pick(edit rng, @budgets.keys()) }
   for path in table_paths + ["a", "b", "c", "ui/a", "ui/tabs/a", "ui2/b"] {
     if rng.below(4) > 0 { @features[path] = pick(edit rng, feature_names) }

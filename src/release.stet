@@ -5,6 +5,7 @@ import ./names
 import ./naming { Named }
 import ./owners { Owners }
 import ./savings
+import ./word_lines { BadLine }
 
 pub const bundle_file = "bundle.rsb"
 pub const names_file = "names.txt"
@@ -74,7 +75,12 @@ pub fn Release.new(files: Files) -> Release {
   }
 
   owner_list = owners.parse(files.owners) catch e {
-    fail BadFile { file: owners_file, message: "line {e.number}: {e.message}" }
+    message: Text = match e {
+      BadLine(line) => "line {line.number}: {line.message}"
+      owners.NoTeam(_) => owners.no_team_message
+    }
+
+    fail BadFile { file: owners_file, message }
   }
 
   named = naming.name_resources(packed, name_list, owner_list) catch e {
