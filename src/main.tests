@@ -1058,6 +1058,68 @@ test "an empty ownership list doesn't pass the gate" with scenarios {
   })
 }
 
+test "a comment doesn't give a path away" with scenarios {
+  entries: List<(Str, plans.Body)> = [
+    ("tabs", :nested_table),
+    ("video", :nested_table),
+    ("video/v", :payload(0)),
+  ]
+  owners = two_teams.replace("desktop tabs", "desktop tabs # not video/v")
+  before = plans.spelled_out(1, entries, owners, ["v"])
+  after = plans.spelled_out(2, entries, owners, ["v".repeat(50_000)])
+  expected = """
+    From build 1 to build 2: +49,999 bytes
+
+    Team         Growth   Billed  Budget  Verdict
+    media       +49,999  +49,999     100  OVER by 49,899
+    desktop           0        0     100  ok
+    (overhead)        0        0
+    Total       +49,999  +49,999
+
+    media: +49,999
+      +49,999  edited  video/v
+    """
+  with_tool(() => expect_bill(before, after, 1, expected))
+}
+
+test "any word of an ownership list may begin a comment, but a name may begin with #"
+    with scenarios {
+  files = plans.spelled_out(
+    1,
+    [
+      ("tabs", :nested_table),
+      ("tabs/a", :payload(0)),
+      ("tabs/#1", :payload(1)),
+      ("video", :nested_table),
+      ("video/v", :payload(2)),
+    ],
+    """
+      team desktop 100 # raised in May
+      team media 100\t#5
+      feature tabs desktop tabs # not video/v
+      feature video media video tabs/#1 #tabs/a
+      """,
+    ["a", "bb", "ccc"],
+  )
+
+  with_tool(() => {
+    write_release("r", files)
+    expected = """
+      offset size kind share team feature resource
+      0 24 header 24 (overhead) - -
+      24 5 payload 5 desktop tabs tabs/a
+      29 6 payload 6 media video tabs/#1
+      35 7 payload 7 media video video/v
+      42 12 table 12 (overhead) - -
+      54 12 entry 12 desktop tabs tabs/a
+      66 12 entry 12 media video tabs/#1
+      78 12 table 12 (overhead) - -
+      90 12 entry 12 media video video/v
+      """
+    expect run_command("map r") == CommandResult { stdout: expected.replace(" ", "\t") + "\n" }
+  })
+}
+
 test "the sample's bill is the same whatever its ids" with scenarios {
   expected = """
     From build 4100 to build 4101: +100,086 bytes
