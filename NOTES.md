@@ -30,6 +30,7 @@
    decide who's billed or credited, but it's never a resource that's matched to one with the same
    content, unless its copy was split or merged with another.
 10. An ownership list that declares no team never gives a report or a map.
+11. A comment in an ownership list changes no answer.
 
 ## Other rules
 - A team's growth, which its budget limits in `compare`, is the whole change in its share. That includes

@@ -1351,6 +1351,41 @@ test "files that are replaced at the same size cost no team, whoever takes their
   })
 }
 
+// Words that would mean something outside a comment.
+const comment_words: List<Text> = ["#", "team", "feature", "media", "7", "ui/b", "ui2", "(", "é"]
+
+// Ends some of the lines with a comment, and puts others between them.
+fn with_comments(list: Str, seed: u64) -> Text {
+  var rng = random.new(seed), commented = ""
+  for line in list.lines() {
+    commented.add(line)
+    for _ in 0..rng.below(3) {
+      commented.add([" #", "\t#", " # ", "\n#", "\r\n #"][rng.below(5)])
+      for _ in 0..rng.below(4) {
+        commented.add("{comment_words[rng.below(comment_words.size)]} ")
+      }
+    }
+
+    commented.add("\n")
+  }
+
+  commented
+}
+
+test "comments in the ownership lists change no answer" (first: u64, second: u64, seed: u64)
+    with scenarios {
+  (before, after) = (plans.draw(first).files(), plans.draw(second).files())
+  commands = ["map new", "compare old new --all", "bill old new --all"]
+  with_tool(() => {
+    write_release("old", before)
+    write_release("new", after)
+    plain = commands.map(command => run_command(command))
+    write_file("old/owners.txt", with_comments(before.owners, seed))
+    write_file("new/owners.txt", with_comments(after.owners, ~seed))
+    expect commands.map(command => run_command(command)) == plain
+  })
+}
+
 fn expect_report(before: release.Files, after: release.Files, expected: Str) {
   write_release("old", before)
   write_release("new", after)
