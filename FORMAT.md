@@ -48,3 +48,7 @@ The name of a team or a feature has at most 1,024 bytes, and can't begin with `(
 Both lists are in UTF-8, and their lines end in LF or CR LF. No line can have a control character
 other than a tab, or a mark that changes the direction of text. Blank lines are skipped, and so are
 lines that begin with `#`.
+
+On any line of an ownership list, a word that begins with `#` begins a comment, which runs to the line's
+end. So no team, feature or listed path can begin with `#`, though `tabs/#1` is still a path. A name
+list has no such comments, so a name may begin with `#`.

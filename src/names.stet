@@ -46,6 +46,6 @@ test "a list has to begin with its build" {
 }
 
 test "a mistake is reported with its line" {
-  line = each("8", "8 a b", "-8 a", "4294967296 a", "8 a/b", "7 b", "build 2")
+  line = each("8", "8 a b", "8 a # b", "-8 a", "4294967296 a", "8 a/b", "7 b", "build 2")
   expect parse("build 1\n7 a\n{line}") fails BadLine { number: 3, .. }
 }

@@ -76,18 +76,29 @@ fn parse_name(number: Int, word: Str) -> Label {
   }
 }
 
+// Any word may begin a comment, which isn't so in a name list.
+fn before_comment(words: [Str]) -> [Str] {
+  words[..words.find_where(word => word.starts_with("#")) else words.size]
+}
+
 pub fn parse(text: Str) -> Owners {
   claim if succeeds { not result.budgets.is_empty() }
 
   var owners = Owners {}
-  word_lines.each_line(text, (number, words) => match words {
-    ["team", team, budget] => owners.add_team(number, parse_name(number, team), budget)
-    ["feature", feature, team, ..] => {
-      owner = Owner { feature: parse_name(number, feature), team: parse_name(number, team) }
-      owners.add_feature(number, owner, words[3..])
-    }
-    else => {
-      fail BadLine { number, message: "expected `team NAME BUDGET` or `feature NAME TEAM PATH...`" }
+  word_lines.each_line(text, (number, line) => {
+    words = before_comment(line)
+    match words {
+      ["team", team, budget] => owners.add_team(number, parse_name(number, team), budget)
+      ["feature", feature, team, ..] => {
+        owner = Owner { feature: parse_name(number, feature), team: parse_name(number, team) }
+        owners.add_feature(number, owner, words[3..])
+      }
+      else => {
+        fail BadLine {
+          number,
+          message: "expected `team NAME BUDGET` or `feature NAME TEAM PATH...`",
+        }
+      }
     }
   })
 
@@ -114,6 +125,11 @@ test "a mistake is reported with its line" {
     "feature tabs media b",
     "feature menu ui a",
     "tabs ui b",
+    "team #net 1",
+    "team net 1#one",
+    "feature #sync ui b",
+    "feature sync # ui b",
+    "feature sync ui b # \u{1b}[2J",
   )
   expect parse("team ui 5\nteam media 5\nfeature tabs ui a\n{line}") fails BadLine { number: 4, .. }
 }
