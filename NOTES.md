@@ -1,10 +1,7 @@
 # Notes
 
 ## Open questions
-- Should a feature's savings count a table of its own that another feature still needs? Each table that
-  a feature owns is to count 12 bytes, but rule 4 leaves out what another feature still uses. If `shell`
-  owns `ui` and `tabs` owns `ui/tabs`, then `ui` has to stay when `shell` goes. For now rule 4 decides, so
-  such a table counts for no row. Counting it would promise 12 bytes that don't come.
+None.
 
 ## Rules that must always hold
 1. The teams' shares plus overhead add up to the file's exact size.
@@ -53,8 +50,8 @@
 - A resource that's renamed and edited at once shows as one removal and one addition.
 - In `compare`, a second stored copy of some content shows as `sharing`.
 - A feature's savings are, in NEW, the bytes that only its resources use, the padding after each such
-  payload, and 12 bytes for each table that it owns, unless rule 4 leaves that out. A table that nobody
-  owns counts for no row, not even `(unowned)`.
+  payload, and 12 bytes for each table that it owns, unless rule 4 leaves that out. A table that another
+  feature still needs, or that nobody owns, counts for no row, not even `(unowned)`.
 - A feature with no resources in the new release isn't in the table of savings, even if it owns tables.
 - A resource that moves between two features of one team isn't listed for that alone.
 - A team may grow by exactly its budget, or be billed exactly that. One that the new list doesn't

@@ -1470,6 +1470,40 @@ test "a feature saves the tables nested in its own, even an empty one" with scen
   )
 }
 
+test "a table that another feature still needs is saved by no row" with scenarios {
+  expect_rebuilt_report(
+    [
+      ("ui", :nested_table),
+      ("ui/x", :payload(0)),
+      ("ui/tabs", :nested_table),
+      ("ui/tabs/y", :payload(1)),
+      ("menu", :nested_table),
+      ("menu/z", :payload(2)),
+    ],
+    "team desktop 100\nfeature shell desktop ui menu\nfeature tabs desktop ui/tabs",
+    payloads: ["a", "bb", "ccc"],
+    strings: [],
+    alignment: 1,
+    expected: """
+      From build 1 to build 2: 0 bytes
+
+      Team        Old  New  Growth  Budget  Verdict
+      desktop      54   54       0     100  ok
+      (overhead)   60   60       0
+      Total       114  114       0
+
+      Cause       Resources  Growth
+      unchanged           3       0
+      (overhead)                  0
+      Total                       0
+
+      Feature  Team     Share  Removing it saves
+      shell    desktop     36                 48
+      tabs     desktop     18                 30
+      """,
+  )
+}
+
 test "a table that nobody owns is saved by no row" with scenarios {
   expect_rebuilt_report(
     [
