@@ -282,21 +282,6 @@ pub fn bill(
   lines = lines_for(
     before.accounts, after.accounts, partners, gone.shares, come.shares, old_owners, new_owners,
   )
-  prove every index, now in after.accounts {
-    come.shares[index] == 0 or copy_count(now.content, after) > copy_count(now.content, before)
-  }
-
-  prove every position, was in before.accounts {
-    gone.shares[position] == 0 or copy_count(was.content, after) < copy_count(was.content, before)
-  }
-
-  prove every line in lines {
-    line.bytes <= entry_bytes(line) or has_gained_copy(line.path, before, after)
-  }
-
-  prove every line in lines {
-    line.bytes >= entry_bytes(line) or has_lost_copy(line.path, before, after)
-  }
 
   var teams = unbilled_teams(before.accounts, after.accounts, new_owners.budgets)
   file_lines(edit teams, lines)

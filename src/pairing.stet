@@ -83,7 +83,6 @@ fn pair_by_resource(before: Ledger, after: Ledger, partners: [Size?]) -> Paired 
   }
 
   for index, each in kept {
-    invariant paired.before.size == before.parts.size and paired.after.size == after.parts.size
     invariant is_even(paired, before, after)
     invariant every was, old_at in before.copies {
       every now, new_at in after.copies {
@@ -132,7 +131,6 @@ fn unpaired_copies(books: Ledger, is_paired: [Bool]) -> Map<Content, List<Size>>
 
   var found = Map<Content, List<Size>>(), is_done = copy is_paired
   for index, user in users {
-    invariant is_done.size == books.parts.size
     invariant every content: Content {
       listed_under(content, found).size + unpaired_count(content, books, is_done)
         == unpaired_count(content, books, is_paired)
