@@ -173,8 +173,8 @@ Two contents count as the same if they have the same size and SHA-256.
 - The budget check passes exactly when no team is billed more than its budget, nor the overhead if it
   has one.
 - Apart from the 12 bytes of an added or removed entry, a line only bills a resource if NEW uses more
-  copies of its content than OLD did, and only credits one if NEW uses fewer. So where both use equally
-  many, renames and moves cost nothing for those copies, whatever they're matched to.
+  copies of its new content than OLD did, and only credits one if NEW uses fewer copies of its old or
+  new content. That holds for any renames and moves, however they're matched.
 - A resource that's matched to one with the same content is never billed or credited, unless its copy
   was split or merged with another. So one that keeps its path and content is free, if neither release
   stores that content twice.
@@ -182,8 +182,8 @@ Two contents count as the same if they have the same size and SHA-256.
   12 bytes of its entry.
 
 **That a team is billed the right amount is only tested.** No proof says that a new or edited payload
-is billed to its users and not to the overhead, how it's divided, who gets a credit, or who pays for a
-split or a merge.
+is billed to its users and not to the overhead, how it's divided, who gets a credit, or who pays
+when the number of a content's copies changes.
 
 ### Files
 - A name list is refused unless it has the bundle's build number, and names exactly the ids of its
@@ -198,9 +198,9 @@ that have any alignment, repeated and unused contents, and changing owners. The 
 
 These are only tested too: that renaming a feature changes no team's share, growth or verdict in
 `compare`, that a bundle is refused exactly if it breaks the format, that valid lists are accepted, that
-really removing a feature frees what was promised, and that a sample appears whole or not at all. A
-bundle has no checksum, so damage that keeps to the format, such as a changed byte in a payload, isn't
-noticed.
+a comment in an ownership list changes no answer, that really removing a feature frees what was
+promised, and that a sample appears whole or not at all. A bundle has no checksum, so damage that keeps
+to the format, such as a changed byte in a payload, isn't noticed.
 
 Positions in lists, and sums that might overflow, are checked as the program runs. No proof rules out
 a crash.
