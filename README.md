@@ -29,6 +29,7 @@ still be believed.
 Use `bill` to gate a release: within [its limits](#reading-a-bill), moves and handovers cost nothing
 there, nor does being left alone with a shared font, and a new payload's padding counts. Use `compare`
 to see who holds the file's bytes, why each team's share moved, and what removing a feature would save.
+Its budgets limit the whole change in a share, including what a team took over or others stopped sharing.
 
 It exits with 1 if a row is over its budget, 2 for a bad argument or input, and 3 if it can't write
 its output. A closed pipe, as with `| head`, ends it with 141.

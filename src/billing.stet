@@ -228,11 +228,11 @@ pub fn bill(
   new_owners: Owners,
   overhead_budget: Budget?,
 ) -> Bill {
-  // Rule 8.
+  // Rule 2.
   claim total_billed(result.teams) + result.overhead == after.size - before.size
   claim are_bills_itemized(result.teams)
 
-  // Rule 9. Whatever the paths and the matching, only a content that gained a copy is billed, and
+  // Rule 8. Whatever the paths and the matching, only a content that gained a copy is billed, and
   // only one that lost a copy is credited.
   claim every _, team in result.teams {
     every line in team.lines {

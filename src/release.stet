@@ -53,7 +53,7 @@ pub fn Release.new(files: Files) -> Release {
       and naming.is_list_of(name_list, packed)
   }
 
-  // Rule 10. Every command's answer is made from releases.
+  // Rule 6 again. No release lacks a team, and every command's answer is made from releases.
   claim if succeeds { not result.owners.budgets.is_empty() }
 
   // Any other files make a release, whose figures are those of what was read.

@@ -1,4 +1,4 @@
-// The terms that the proofs of rules 8 and 9 go through.
+// The terms that the proofs of rules 2 and 8 go through.
 part of billing
 
 // True if the line is for a new resource that's added or whose bill and credit differ, or for an

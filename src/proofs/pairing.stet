@@ -1,4 +1,4 @@
-// The terms and the lemma that the proof of rule 9 counts copies with.
+// The terms and the lemma that the proof of rule 8 counts copies with.
 part of pairing
 
 spec fn unpaired_count(content: Content, books: Ledger, is_paired: [Bool]) -> Int {
