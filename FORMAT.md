@@ -45,10 +45,13 @@ name any other id. A *path* is the names of the tables above an entry and then i
 
 The name of a team or a feature has at most 1,024 bytes, and can't begin with `(`.
 
-Both lists are in UTF-8, and their lines end in LF or CR LF. No line can have a control character
-other than a tab, or a mark that changes the direction of text. Blank lines are skipped, and so are
-lines that begin with `#`.
+## Lines and comments in both lists
+Both lists are in UTF-8, and their lines end in LF or CR LF. No line, not even a comment, can have a
+control character other than a tab, or a mark that changes the direction of text. Blank lines are
+skipped.
 
-On any line of an ownership list, a word that begins with `#` begins a comment, which runs to the line's
-end. So no team, feature or listed path can begin with `#`, though `tabs/#1` is still a path. A name
-list has no such comments, so a name may begin with `#`.
+A comment begins with a word that begins with `#`, and runs to the line's end.
+
+- In a name list, only a line's first word can begin a comment. So a name may begin with `#`.
+- In an ownership list, any word can. So no team, feature or listed path can begin with `#`, though
+  `tabs/#1` is still a path.
