@@ -7,22 +7,11 @@ import server/scenarios {
 import ./fixtures { draft_of, files_of, payload }
 import ./model
 import ./plans
-
-fn with_tool(scene: fn()) { scenarios.run(main, autostart: false, scene) }
-
-fn write_release(folder: Str, files: release.Files) {
-  write_file("{folder}/bundle.rsb", files.bundle)
-  write_file("{folder}/names.txt", files.names)
-  write_file("{folder}/owners.txt", files.owners)
-}
+import ./scenes { printed, printed_map, refusal, run_on, tables_in, with_tool, write_release }
 
 fn small_release() -> release.Files {
   draft = draft_of([("icon", payload(21)), ("logo", :alias("icon")), ("ok", :string("OK"))])
   files_of(draft, "team ui 0\nteam art 0\nfeature tabs ui icon\nfeature brand art logo\n")
-}
-
-fn refusal(message: Str) -> CommandResult {
-  CommandResult { exit_code: 2, stderr: "accountant: {message}\n" }
 }
 
 test "map lists every byte and who pays for it" with scenarios {
@@ -41,7 +30,7 @@ test "map lists every byte and who pays for it" with scenarios {
       82 12 entry 12 art brand logo
       94 12 entry 12 (unowned) (unowned) ok
       """
-    expect run_command("map r") == CommandResult { stdout: expected.replace(" ", "\t") + "\n" }
+    expect run_command("map r") == printed_map(expected)
   })
 }
 
@@ -198,15 +187,8 @@ test "the new release's budgets decide the exit code" with scenarios {
   })
 }
 
-// Cuts a report into its tables, and each of those into lines with one space between their words.
-fn tables_in(printed: Str) -> List<List<Text>> {
-  printed.split_text("\n\n").map(block => block.lines().map(line => line.words().list().join(" ")))
-}
-
 fn expect_the_models_report(before: plans.Plan, after: plans.Plan, top: Size) {
-  write_release("old", before.files())
-  write_release("new", after.files())
-  outcome = run_command("compare old new --top {top}")
+  outcome = run_on(before.files(), after.files(), "compare old new --top {top}")
   expect tables_in(outcome.stdout) == model.report(before, after, top)
   expect outcome.exit_code == model.exit_code(before, after)
   expect outcome.stderr == model.warnings(before, "old") + model.warnings(after, "new")
@@ -218,14 +200,7 @@ test "compare prints what the model does" (first: u64, second: u64, top: u8) wit
 
 test "compare follows a change of owners" (first: u64, second: u64) with scenarios {
   before = plans.draw(first)
-  other = plans.draw(second)
-  after = plans.Plan {
-    ..before,
-    budgets: other.budgets,
-    teams: other.teams,
-    features: other.features,
-  }
-
+  after = before.with_owners_of(plans.draw(second))
   with_tool(() => expect_the_models_report(before, after, 100))
 }
 
@@ -341,7 +316,7 @@ test "a comment, an unused payload or a stale path isn't an extra id" with scena
       72 12 entry 12 media player play
       """
     expect run_command("map r") == CommandResult {
-      stdout: expected.replace(" ", "\t") + "\n",
+      ..printed_map(expected),
       stderr: "accountant: r/owners.txt: warning: pause isn't in the bundle\n",
     }
   })
@@ -391,10 +366,9 @@ test "renaming a feature leaves the odd bytes with its team" with scenarios {
   ]
   strings: List<Text> = ["Yes", "Close", "Next tab?"]
   owners = "team desktop 0\nteam media 0\nfeature tabs desktop a\nfeature player media b\n"
+  before = plans.spelled_out(1, entries, owners, strings: strings)
+  after = plans.spelled_out(2, entries, owners.replace("player", "video"), strings: strings)
   with_tool(() => {
-    write_release("old", plans.spelled_out(1, entries, owners, strings: strings))
-    renamed = owners.replace("player", "video")
-    write_release("new", plans.spelled_out(2, entries, renamed, strings: strings))
     expected = """
       From build 1 to build 2: 0 bytes
 
@@ -413,7 +387,7 @@ test "renaming a feature leaves the odd bytes with its team" with scenarios {
       tabs     desktop     52                 48
       video    media       49                 48
       """
-    expect run_command("compare old new") == CommandResult { stdout: expected + "\n" }
+    expect run_on(before, after, "compare old new") == printed(expected)
   })
 }
 
@@ -450,7 +424,7 @@ test "odd bytes and the lines of a byte range go by team, and then by feature" w
       74 12 entry 12 desktop zoom y
       86 12 entry 12 (unowned) (unowned) z
       """
-    expect run_command("map r") == CommandResult { stdout: expected.replace(" ", "\t") + "\n" }
+    expect run_command("map r") == printed_map(expected)
   })
 }
 
@@ -465,8 +439,6 @@ test "the last tie between two possible renames goes by team" with scenarios {
 
   after = plans.spelled_out(2, [("r", :payload(0))], teams + "feature forms web r\n", ["icon"])
   with_tool(() => {
-    write_release("old", before)
-    write_release("new", after)
     expected = """
       From build 1 to build 2: -20 bytes
 
@@ -499,7 +471,7 @@ test "the last tie between two possible renames goes by team" with scenarios {
       Feature  Team  Share  Removing it saves
       forms    web      20                 20
       """
-    expect run_command("compare old new") == CommandResult { stdout: expected + "\n" }
+    expect run_on(before, after, "compare old new") == printed(expected)
   })
 }
 
@@ -515,9 +487,7 @@ fn with_feature_renamed(plan: plans.Plan, feature: Str, name: Str) -> plans.Plan
 
 // The table of teams, and the exit code.
 fn verdicts(before: plans.Plan, after: plans.Plan) -> (List<Text>, Int) {
-  write_release("old", before.files())
-  write_release("new", after.files())
-  outcome = run_command("compare old new")
+  outcome = run_on(before.files(), after.files(), "compare old new")
   (tables_in(outcome.stdout)[1], outcome.exit_code)
 }
 
@@ -539,12 +509,6 @@ test "a feature's new name changes no team's share, growth or verdict" (
       expect verdicts(with_feature_renamed(before, feature, name), after) == expected
     }
   })
-}
-
-fn expect_bill(before: release.Files, after: release.Files, exit_code: u8, expected: Str) {
-  write_release("old", before)
-  write_release("new", after)
-  expect run_command("bill old new") == CommandResult { exit_code, stdout: expected + "\n" }
 }
 
 test "a team isn't billed when another stops sharing its font" with scenarios {
@@ -571,7 +535,9 @@ test "a team isn't billed when another stops sharing its font" with scenarios {
     media: -12
       -12  removed  player/sans.woff
     """
-  with_tool(() => expect_bill(before, after, 0, expected))
+  with_tool(() => {
+    expect run_on(before, after, "bill old new") == printed(expected)
+  })
 }
 
 test "a handover costs nothing, and a feature's changes go to its new team" with scenarios {
@@ -624,7 +590,9 @@ test "a handover costs nothing, and a feature's changes go to its new team" with
     desktop: -76
       -76  removed  coupons.js
     """
-  with_tool(() => expect_bill(before, after, 0, expected))
+  with_tool(() => {
+    expect run_on(before, after, "bill old new") == printed(expected)
+  })
 }
 
 test "a new copy's users are billed for its padding too" with scenarios {
@@ -690,7 +658,9 @@ test "a new copy's users are billed for its padding too" with scenarios {
     (unowned): +18
       +18  added  hello
     """
-  with_tool(() => expect_bill(before, after, 1, expected))
+  with_tool(() => {
+    expect run_on(before, after, "bill old new") == printed(expected, exit_code: 1)
+  })
 }
 
 test "the paths decide who pays for a split, and who's credited for a merge" with scenarios {
@@ -753,22 +723,28 @@ test "the paths decide who pays for a split, and who's credited for a merge" wit
     media: +56
       +56  added  player/badge
     """
-  with_tool(() => expect_bill(before, after, 1, expected))
+  with_tool(() => {
+    expect run_on(before, after, "bill old new") == printed(expected, exit_code: 1)
+  })
 }
 
 test "a rename whose old path is used again shows just its entries" with scenarios {
   owners = "team desktop 0\nfeature tabs desktop tabs"
   payloads: List<Text> = ["x".repeat(10), "y".repeat(50)]
-  before: List<(Str, plans.Body)> = [
-    ("tabs", :nested_table),
-    ("tabs/a", :payload(0)),
-    ("tabs/b", :payload(1)),
-  ]
-  after: List<(Str, plans.Body)> = [
-    ("tabs", :nested_table),
-    ("tabs/b", :payload(0)),
-    ("tabs/c", :payload(1)),
-  ]
+  before = plans.spelled_out(
+    1,
+    [("tabs", :nested_table), ("tabs/a", :payload(0)), ("tabs/b", :payload(1))],
+    owners,
+    payloads,
+  )
+
+  after = plans.spelled_out(
+    2,
+    [("tabs", :nested_table), ("tabs/b", :payload(0)), ("tabs/c", :payload(1))],
+    owners,
+    payloads,
+  )
+
   expected = """
     From build 1 to build 2: 0 bytes
 
@@ -781,14 +757,9 @@ test "a rename whose old path is used again shows just its entries" with scenari
       -12  removed  tabs/a
       +12  added    tabs/c
     """
-  with_tool(
-    () => expect_bill(
-      plans.spelled_out(1, before, owners, payloads),
-      plans.spelled_out(2, after, owners, payloads),
-      0,
-      expected,
-    )
-  )
+  with_tool(() => {
+    expect run_on(before, after, "bill old new") == printed(expected)
+  })
 }
 
 const two_teams = """
@@ -825,7 +796,9 @@ test "renames alone bill nobody, though a content is stored three times" with sc
     (overhead)       0       0
     Total            0       0
     """
-  with_tool(() => expect_bill(before, after, 0, expected))
+  with_tool(() => {
+    expect run_on(before, after, "bill old new") == printed(expected)
+  })
 }
 
 test "a move onto an existing path isn't billed for the copy that moved" with scenarios {
@@ -864,10 +837,13 @@ test "a move onto an existing path isn't billed for the copy that moved" with sc
     media: -14
       -14  edited  video/font
     """
-  with_tool(() => expect_bill(before, after, 0, expected))
+  with_tool(() => {
+    expect run_on(before, after, "bill old new") == printed(expected)
+  })
 }
 
-test "nor is a move whose old path is used again, and padding goes with its copy" with scenarios {
+test "a move whose old path is used again isn't billed, and padding goes with its copy"
+    with scenarios {
   (font, clip) = ("a".repeat(300), "c".repeat(520))
   before = plans.spelled_out(
     1,
@@ -914,7 +890,9 @@ test "nor is a move whose old path is used again, and padding goes with its copy
       -16  edited  video/font
       +12  added   video/a
     """
-  with_tool(() => expect_bill(before, after, 0, expected))
+  with_tool(() => {
+    expect run_on(before, after, "bill old new") == printed(expected)
+  })
 }
 
 test "when a content gains or loses a copy, the last path is billed or credited" with scenarios {
@@ -951,7 +929,9 @@ test "when a content gains or loses a copy, the last path is billed or credited"
         +5  edited  tabs/a
         -5  edited  tabs/d
     """
-  with_tool(() => expect_bill(before, after, 0, expected))
+  with_tool(() => {
+    expect run_on(before, after, "bill old new") == printed(expected)
+  })
 }
 
 test "a handover isn't billed when a file's name changes with its content" with scenarios {
@@ -982,7 +962,9 @@ test "a handover isn't billed when a file's name changes with its content" with 
       +50,017  added    pdf/v-2b.js
       -50,016  removed  pdf/v-1a.js
     """
-  with_tool(() => expect_bill(before, after, 0, expected))
+  with_tool(() => {
+    expect run_on(before, after, "bill old new") == printed(expected)
+  })
 }
 
 test "a credit goes by the new list's path, unless the old list had a longer one" with scenarios {
@@ -1040,7 +1022,9 @@ test "a credit goes by the new list's path, unless the old list had a longer one
        +40  added    misc/2b
        -36  removed  misc/1a
     """
-  with_tool(() => expect_bill(before, after, 0, expected))
+  with_tool(() => {
+    expect run_on(before, after, "bill old new") == printed(expected)
+  })
 }
 
 test "an empty ownership list doesn't pass the gate" with scenarios {
@@ -1051,10 +1035,10 @@ test "an empty ownership list doesn't pass the gate" with scenarios {
     ("video/b", :payload(1)),
   ]
   size = each(300, 50_000)
+  before = plans.spelled_out(1, entries, two_teams, ["a".repeat(size), "b"])
+  after = plans.spelled_out(2, entries, "", ["a", "b".repeat(size)])
   with_tool(() => {
-    write_release("old", plans.spelled_out(1, entries, two_teams, ["a".repeat(size), "b"]))
-    write_release("new", plans.spelled_out(2, entries, "", ["a", "b".repeat(size)]))
-    expect run_command("bill old new") == refusal("new/owners.txt: no team is declared")
+    expect run_on(before, after, "bill old new") == refusal("new/owners.txt: no team is declared")
   })
 }
 
@@ -1079,7 +1063,9 @@ test "a comment doesn't give a path away" with scenarios {
     media: +49,999
       +49,999  edited  video/v
     """
-  with_tool(() => expect_bill(before, after, 1, expected))
+  with_tool(() => {
+    expect run_on(before, after, "bill old new") == printed(expected, exit_code: 1)
+  })
 }
 
 test "any word of an ownership list may begin a comment, but a name may begin with #"
@@ -1116,7 +1102,7 @@ test "any word of an ownership list may begin a comment, but a name may begin wi
       78 12 table 12 (overhead) - -
       90 12 entry 12 media video video/v
       """
-    expect run_command("map r") == CommandResult { stdout: expected.replace(" ", "\t") + "\n" }
+    expect run_command("map r") == printed_map(expected)
   })
 }
 
@@ -1154,7 +1140,7 @@ test "the sample's bill is the same whatever its ids" with scenarios {
   with_tool(() => {
     _ = run_command("sample demo")
     expect run_command(each("bill demo/old demo/new --all", "bill demo/old demo/new --top 1 --all"))
-      == CommandResult { exit_code: 1, stdout: expected + "\n" }
+      == printed(expected, exit_code: 1)
 
     _ = run_command("sample other --seed 5")
     expect run_command("bill other/old other/new").stdout.cut('\n').1
@@ -1163,7 +1149,7 @@ test "the sample's bill is the same whatever its ids" with scenarios {
 }
 
 // The alignment grows, and a payload that's no longer used is left in the bundle.
-fn write_releases_with_more_overhead() {
+fn releases_with_more_overhead() -> (release.Files, release.Files) {
   owners = "team media 0\nfeature player media player"
   payloads: List<Text> = ["kkkkk", "g".repeat(100)]
   kept: List<(Str, plans.Body)> = [
@@ -1173,8 +1159,10 @@ fn write_releases_with_more_overhead() {
   ]
   before = kept + [("player/intro", :payload(1))]
   after = kept + [("player/stop", :string(1))]
-  write_release("old", plans.spelled_out(1, before, owners, payloads, ["Play"], 4))
-  write_release("new", plans.spelled_out(2, after, owners, payloads, ["Play all", "Stop"], 16))
+  (
+    plans.spelled_out(1, before, owners, payloads, ["Play"], 4),
+    plans.spelled_out(2, after, owners, payloads, ["Play all", "Stop"], 16),
+  )
 }
 
 test "--overhead gives the overhead a budget and a verdict" with scenarios {
@@ -1190,10 +1178,10 @@ test "--overhead gives the overhead a budget and a verdict" with scenarios {
       -116  removed  player/intro
        +24  other    2 changes that --all would list
     """
+  (before, after) = releases_with_more_overhead()
   with_tool(() => {
-    write_releases_with_more_overhead()
-    expect run_command("bill old new --top 1 --overhead 100")
-      == CommandResult { exit_code: 1, stdout: expected + "\n" }
+    expect run_on(before, after, "bill old new --top 1 --overhead 100")
+      == printed(expected, exit_code: 1)
   })
 }
 
@@ -1210,18 +1198,16 @@ test "the overhead may be billed exactly its budget, which is 0 or more" with sc
     ("compare old new --overhead 124", 2),
   )
 
+  (before, after) = releases_with_more_overhead()
   with_tool(() => {
-    write_releases_with_more_overhead()
-    outcome = run_command(command)
+    outcome = run_on(before, after, command)
     expect outcome.exit_code == exit_code and outcome.stdout.is_empty() == (exit_code == 2)
   })
 }
 
 fn expect_the_models_bill(before: plans.Plan, after: plans.Plan, top: Size, overhead: Int?) {
-  write_release("old", before.files())
-  write_release("new", after.files())
   option = if overhead is some(budget) { " --overhead {budget}" } else { "" }
-  outcome = run_command("bill old new --top {top}{option}")
+  outcome = run_on(before.files(), after.files(), "bill old new --top {top}{option}")
   expected = model.bill(before, after, top, overhead)
   expect tables_in(outcome.stdout) == expected
   expect outcome.exit_code == if expected[1].any(row => row.contains(" OVER ")) { 1 } else { 0 }
@@ -1299,9 +1285,7 @@ test "nobody is billed when resources trade their copies" (seed: u64, deal: u64)
   }
 
   with_tool(() => {
-    write_release("old", before.files())
-    write_release("new", after.files())
-    outcome = run_command("bill old new --overhead 0")
+    outcome = run_on(before.files(), after.files(), "bill old new --overhead 0")
 
     // There's a headline and the table of teams, and no team has a section.
     expect outcome.exit_code == 0 and tables_in(outcome.stdout).size == 2
@@ -1329,13 +1313,7 @@ test "files that are replaced at the same size cost no team, whoever takes their
   second: u64,
 ) with scenarios {
   before = plans.draw(first)
-  other = plans.draw(second)
-  var after = plans.Plan {
-    ..before,
-    budgets: other.budgets,
-    teams: other.teams,
-    features: other.features,
-  }
+  var after = before.with_owners_of(plans.draw(second))
 
   // A handover that only drops a listed path isn't seen, so each of those gets an heir.
   after.budgets["web"] = 0
@@ -1343,10 +1321,10 @@ test "files that are replaced at the same size cost no team, whoever takes their
   for path, _ in before.features { _ = after.features.get_or_insert(path, "heir") }
 
   listed = after.features.keys()
+  old_files = with_hashed_files(before, "1a", listed).files()
+  new_files = with_hashed_files(after, "2b", listed).files()
   with_tool(() => {
-    write_release("old", with_hashed_files(before, "1a", listed).files())
-    write_release("new", with_hashed_files(after, "2b", listed).files())
-    rows = tables_in(run_command("bill old new").stdout)[1][1..]
+    rows = tables_in(run_on(old_files, new_files, "bill old new").stdout)[1][1..]
     expect rows.filter(row => row.words().get(2) != "0") == []
   })
 }
@@ -1386,188 +1364,178 @@ test "comments in the ownership lists change no answer" (first: u64, second: u64
   })
 }
 
-fn expect_report(before: release.Files, after: release.Files, expected: Str) {
-  write_release("old", before)
-  write_release("new", after)
-  expect run_command("compare old new") == CommandResult { stdout: expected + "\n" }
-}
-
-// Compares two builds that hold the same things.
-fn expect_rebuilt_report(
-  entries: [(Str, plans.Body)],
-  owners: Str,
-  payloads: [Text],
-  strings: [Text],
-  alignment: u32,
-  expected: Str,
-) {
-  before = plans.spelled_out(1, entries, owners, payloads, strings, alignment)
-  after = plans.spelled_out(2, entries, owners, payloads, strings, alignment)
-  with_tool(() => expect_report(before, after, expected))
-}
-
 test "a saved payload counts with its padding, and that orders the features" with scenarios {
-  expect_rebuilt_report(
-    [("a.png", :payload(0)), ("b.png", :payload(1)), ("c.png", :payload(2))],
-    "team desktop 0\nfeature a desktop a.png\nfeature b desktop b.png\nfeature c desktop c.png",
-    payloads: ["a".repeat(5), "b".repeat(12), "c".repeat(13)],
-    strings: [],
-    alignment: 16,
-    expected: """
-      From build 1 to build 2: 0 bytes
+  entries: List<(Str, plans.Body)> = [
+    ("a.png", :payload(0)),
+    ("b.png", :payload(1)),
+    ("c.png", :payload(2)),
+  ]
+  owners =
+    "team desktop 0\nfeature a desktop a.png\nfeature b desktop b.png\nfeature c desktop c.png"
+  payloads: List<Text> = ["a".repeat(5), "b".repeat(12), "c".repeat(13)]
+  before = plans.spelled_out(1, entries, owners, payloads, alignment: 16)
+  after = plans.spelled_out(2, entries, owners, payloads, alignment: 16)
+  expected = """
+    From build 1 to build 2: 0 bytes
 
-      Team        Old  New  Growth  Budget  Verdict
-      desktop      78   78       0       0  ok
-      (overhead)   54   54       0
-      Total       132  132       0
+    Team        Old  New  Growth  Budget  Verdict
+    desktop      78   78       0       0  ok
+    (overhead)   54   54       0
+    Total       132  132       0
 
-      Cause       Resources  Growth
-      unchanged           3       0
-      (overhead)                  0
-      Total                       0
+    Cause       Resources  Growth
+    unchanged           3       0
+    (overhead)                  0
+    Total                       0
 
-      Feature  Team     Share  Removing it saves
-      c        desktop     29                 44
-      a        desktop     21                 28
-      b        desktop     28                 28
-      """,
-  )
+    Feature  Team     Share  Removing it saves
+    c        desktop     29                 44
+    a        desktop     21                 28
+    b        desktop     28                 28
+    """
+  with_tool(() => {
+    expect run_on(before, after, "compare old new") == printed(expected)
+  })
 }
 
 test "a feature saves the tables nested in its own, even an empty one" with scenarios {
-  expect_rebuilt_report(
-    [
-      ("emoji", :nested_table),
-      ("emoji/faces", :nested_table),
-      ("emoji/faces/grin.png", :payload(0)),
-      ("emoji/faces/wink.png", :payload(1)),
-      ("emoji/flags", :nested_table),
-      ("emoji/title", :string(0)),
-      ("strip.js", :payload(2)),
-    ],
-    "team desktop 0\nteam media 0\nfeature emoji media emoji\nfeature tabs desktop strip.js",
-    payloads: ["x".repeat(10), "y".repeat(20), "z".repeat(30)],
-    strings: ["Emoji"],
-    alignment: 1,
-    expected: """
-      From build 1 to build 2: 0 bytes
+  entries: List<(Str, plans.Body)> = [
+    ("emoji", :nested_table),
+    ("emoji/faces", :nested_table),
+    ("emoji/faces/grin.png", :payload(0)),
+    ("emoji/faces/wink.png", :payload(1)),
+    ("emoji/flags", :nested_table),
+    ("emoji/title", :string(0)),
+    ("strip.js", :payload(2)),
+  ]
+  owners = "team desktop 0\nteam media 0\nfeature emoji media emoji\nfeature tabs desktop strip.js"
+  payloads: List<Text> = ["x".repeat(10), "y".repeat(20), "z".repeat(30)]
+  before = plans.spelled_out(1, entries, owners, payloads, ["Emoji"])
+  after = plans.spelled_out(2, entries, owners, payloads, ["Emoji"])
+  expected = """
+    From build 1 to build 2: 0 bytes
 
-      Team        Old  New  Growth  Budget  Verdict
-      desktop      46   46       0       0  ok
-      media        83   83       0       0  ok
-      (overhead)   60   60       0
-      Total       189  189       0
+    Team        Old  New  Growth  Budget  Verdict
+    desktop      46   46       0       0  ok
+    media        83   83       0       0  ok
+    (overhead)   60   60       0
+    Total       189  189       0
 
-      Cause       Resources  Growth
-      unchanged           4       0
-      (overhead)                  0
-      Total                       0
+    Cause       Resources  Growth
+    unchanged           4       0
+    (overhead)                  0
+    Total                       0
 
-      Feature  Team     Share  Removing it saves
-      emoji    media       83                119
-      tabs     desktop     46                 46
-      """,
-  )
+    Feature  Team     Share  Removing it saves
+    emoji    media       83                119
+    tabs     desktop     46                 46
+    """
+  with_tool(() => {
+    expect run_on(before, after, "compare old new") == printed(expected)
+  })
 }
 
 test "a table that another feature still needs is saved by no row" with scenarios {
-  expect_rebuilt_report(
-    [
-      ("ui", :nested_table),
-      ("ui/x", :payload(0)),
-      ("ui/tabs", :nested_table),
-      ("ui/tabs/y", :payload(1)),
-      ("menu", :nested_table),
-      ("menu/z", :payload(2)),
-    ],
-    "team desktop 100\nfeature shell desktop ui menu\nfeature tabs desktop ui/tabs",
-    payloads: ["a", "bb", "ccc"],
-    strings: [],
-    alignment: 1,
-    expected: """
-      From build 1 to build 2: 0 bytes
+  entries: List<(Str, plans.Body)> = [
+    ("ui", :nested_table),
+    ("ui/x", :payload(0)),
+    ("ui/tabs", :nested_table),
+    ("ui/tabs/y", :payload(1)),
+    ("menu", :nested_table),
+    ("menu/z", :payload(2)),
+  ]
+  owners = "team desktop 100\nfeature shell desktop ui menu\nfeature tabs desktop ui/tabs"
+  payloads: List<Text> = ["a", "bb", "ccc"]
+  before = plans.spelled_out(1, entries, owners, payloads)
+  after = plans.spelled_out(2, entries, owners, payloads)
+  expected = """
+    From build 1 to build 2: 0 bytes
 
-      Team        Old  New  Growth  Budget  Verdict
-      desktop      54   54       0     100  ok
-      (overhead)   60   60       0
-      Total       114  114       0
+    Team        Old  New  Growth  Budget  Verdict
+    desktop      54   54       0     100  ok
+    (overhead)   60   60       0
+    Total       114  114       0
 
-      Cause       Resources  Growth
-      unchanged           3       0
-      (overhead)                  0
-      Total                       0
+    Cause       Resources  Growth
+    unchanged           3       0
+    (overhead)                  0
+    Total                       0
 
-      Feature  Team     Share  Removing it saves
-      shell    desktop     36                 48
-      tabs     desktop     18                 30
-      """,
-  )
+    Feature  Team     Share  Removing it saves
+    shell    desktop     36                 48
+    tabs     desktop     18                 30
+    """
+  with_tool(() => {
+    expect run_on(before, after, "compare old new") == printed(expected)
+  })
 }
 
 test "a table that nobody owns is saved by no row" with scenarios {
-  expect_rebuilt_report(
-    [
-      ("ui", :nested_table),
-      ("ui/tabs", :nested_table),
-      ("ui/tabs/strip.js", :payload(0)),
-      ("misc", :nested_table),
-      ("misc/stray.bin", :payload(1)),
-    ],
-    "team desktop 0\nfeature tabs desktop ui/tabs",
-    payloads: ["x".repeat(10), "y".repeat(20)],
-    strings: [],
-    alignment: 8,
-    expected: """
-      From build 1 to build 2: 0 bytes
+  entries: List<(Str, plans.Body)> = [
+    ("ui", :nested_table),
+    ("ui/tabs", :nested_table),
+    ("ui/tabs/strip.js", :payload(0)),
+    ("misc", :nested_table),
+    ("misc/stray.bin", :payload(1)),
+  ]
+  owners = "team desktop 0\nfeature tabs desktop ui/tabs"
+  payloads: List<Text> = ["x".repeat(10), "y".repeat(20)]
+  before = plans.spelled_out(1, entries, owners, payloads, alignment: 8)
+  after = plans.spelled_out(2, entries, owners, payloads, alignment: 8)
+  expected = """
+    From build 1 to build 2: 0 bytes
 
-      Team        Old  New  Growth  Budget  Verdict
-      (unowned)    36   36       0       0  ok
-      desktop      26   26       0       0  ok
-      (overhead)   62   62       0
-      Total       124  124       0
+    Team        Old  New  Growth  Budget  Verdict
+    (unowned)    36   36       0       0  ok
+    desktop      26   26       0       0  ok
+    (overhead)   62   62       0
+    Total       124  124       0
 
-      Cause       Resources  Growth
-      unchanged           2       0
-      (overhead)                  0
-      Total                       0
+    Cause       Resources  Growth
+    unchanged           2       0
+    (overhead)                  0
+    Total                       0
 
-      Feature    Team       Share  Removing it saves
-      tabs       desktop       26                 40
-      (unowned)  (unowned)     36                 36
-      """,
-  )
+    Feature    Team       Share  Removing it saves
+    tabs       desktop       26                 40
+    (unowned)  (unowned)     36                 36
+    """
+  with_tool(() => {
+    expect run_on(before, after, "compare old new") == printed(expected)
+  })
 }
 
 test "padding is saved once, and not the header's or an unused payload's" with scenarios {
-  expect_rebuilt_report(
-    [
-      ("player", :nested_table),
-      ("player/play.svg", :payload(0)),
-      ("player/resume.svg", :alias("player/play.svg")),
-      ("player/start.svg", :payload(0)),
-      ("player/label", :string(0)),
-    ],
-    "team media 0\nfeature player media player",
-    payloads: ["p".repeat(9), "jjj"],
-    strings: ["Play"],
-    alignment: 32,
-    expected: """
-      From build 1 to build 2: 0 bytes
+  entries: List<(Str, plans.Body)> = [
+    ("player", :nested_table),
+    ("player/play.svg", :payload(0)),
+    ("player/resume.svg", :alias("player/play.svg")),
+    ("player/start.svg", :payload(0)),
+    ("player/label", :string(0)),
+  ]
+  owners = "team media 0\nfeature player media player"
+  payloads: List<Text> = ["p".repeat(9), "jjj"]
+  before = plans.spelled_out(1, entries, owners, payloads, ["Play"], alignment: 32)
+  after = plans.spelled_out(2, entries, owners, payloads, ["Play"], alignment: 32)
+  expected = """
+    From build 1 to build 2: 0 bytes
 
-      Team        Old  New  Growth  Budget  Verdict
-      media        69   69       0       0  ok
-      (overhead)   95   95       0
-      Total       164  164       0
+    Team        Old  New  Growth  Budget  Verdict
+    media        69   69       0       0  ok
+    (overhead)   95   95       0
+    Total       164  164       0
 
-      Cause       Resources  Growth
-      unchanged           4       0
-      (overhead)                  0
-      Total                       0
+    Cause       Resources  Growth
+    unchanged           4       0
+    (overhead)                  0
+    Total                       0
 
-      Feature  Team   Share  Removing it saves
-      player   media     69                100
-      """,
-  )
+    Feature  Team   Share  Removing it saves
+    player   media     69                100
+    """
+  with_tool(() => {
+    expect run_on(before, after, "compare old new") == printed(expected)
+  })
 }
 
 test "savings have the new release's padding, which is still overhead elsewhere" with scenarios {
@@ -1613,7 +1581,7 @@ test "savings have the new release's padding, which is still overhead elsewhere"
     Total         +149    +149
     """
   with_tool(() => {
-    expect_report(before, after, compared)
-    expect_bill(before, after, 0, billed)
+    expect run_on(before, after, "compare old new") == printed(compared)
+    expect run_command("bill old new") == printed(billed)
   })
 }

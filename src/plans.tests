@@ -124,6 +124,11 @@ pub fn draw(seed: u64) -> Plan {
   plan
 }
 
+// The same bundle and names, with the other plan's ownership list.
+pub fn Plan.with_owners_of(self, other: Plan) -> Plan {
+  Plan { ..self, budgets: other.budgets, teams: other.teams, features: other.features }
+}
+
 pub fn Plan.entry_at(self, path: Str) -> Entry {
   @entries.first_where(entry => entry.path == path) else panic("the plan has this path")
 }
