@@ -1,16 +1,4 @@
-import ./fixtures { draft_of, files_of, payload }
-import ./packer { Body }
-import ./release { Release }
-
-fn bill_for(
-  before: [(Str, Body)],
-  after: [(Str, Body)],
-  new_owners: Str = fixtures.owner_list,
-) -> Bill {
-  previous = Release.new(files_of(draft_of(before, 1)))
-  current = Release.new(files_of(draft_of(after, 2), new_owners))
-  bill(previous.ledger, current.ledger, previous.owners, current.owners, none)
-}
+import ./fixtures { pair_of, payload }
 
 fn Bill.lines(self) -> List<Text> {
   @teams.values().flat_map(team => {
@@ -19,18 +7,18 @@ fn Bill.lines(self) -> List<Text> {
 }
 
 test "a team may be billed exactly its budget of 100, and no more" {
-  expect bill_for([], [("tabs/title", :string("x".repeat(84)))]).is_within_budgets()
-  expect not bill_for([], [("tabs/title", :string("x".repeat(85)))]).is_within_budgets()
+  expect pair_of([], [("tabs/title", :string("x".repeat(84)))]).bill().is_within_budgets()
+  expect not pair_of([], [("tabs/title", :string("x".repeat(85)))]).bill().is_within_budgets()
 }
 
 test "an alias pays for its own entry, and nothing for a copy that was there" {
   font = ("tabs/font", payload(1000))
-  expect bill_for([font], [font, ("video/font", :alias("tabs/font"))]).lines()
+  expect pair_of([font], [font, ("video/font", :alias("tabs/font"))]).bill().lines()
     == ["media 12 added video/font"]
 }
 
 test "an edit that fits in the padding has no line" {
-  billed = bill_for([("tabs/icon", payload(17))], [("tabs/icon", payload(32))])
+  billed = pair_of([("tabs/icon", payload(17))], [("tabs/icon", payload(32))]).bill()
   expect billed.lines().is_empty() and billed.overhead == 0
   expect billed.teams["desktop"].growth == 15
 }
@@ -38,7 +26,7 @@ test "an edit that fits in the padding has no line" {
 test "those who still use an edited copy pay for all of it" {
   font = payload(1024)
   billed =
-    bill_for([("tabs/font", font), ("video/font", font)], [("tabs/font", payload(1024, 'y'))])
+    pair_of([("tabs/font", font), ("video/font", font)], [("tabs/font", payload(1024, 'y'))]).bill()
   expect billed.lines() == ["desktop 512 edited tabs/font", "media -524 removed video/font"]
 }
 
@@ -54,19 +42,21 @@ test "a removed resource's credit follows its path, or else its feature" {
     ("", "desktop"),
   )
 
-  expect bill_for([("tabs/icon", payload(16))], [], "team media 0\n{listing}").lines()
+  expect pair_of([("tabs/icon", payload(16))], [], "team media 0\n{listing}").bill().lines()
     == ["{team} -28 removed tabs/icon"]
 }
 
 test "a removed resource that nobody owned is credited to nobody, unless it's listed now" {
   (path, team) = each(("video", "(unowned)"), ("stray", "media"))
-  expect bill_for([("stray", payload(16))], [], "team media 0\nfeature video media {path}").lines()
+  expect pair_of([("stray", payload(16))], [], "team media 0\nfeature video media {path}")
+      .bill()
+      .lines()
     == ["{team} -28 removed stray"]
 }
 
 test "a rename whose old path is used again only pays for its entry" {
   (first, second) = (payload(16), payload(48))
   billed =
-    bill_for([("tabs/a", first), ("tabs/b", second)], [("tabs/b", first), ("tabs/c", second)])
+    pair_of([("tabs/a", first), ("tabs/b", second)], [("tabs/b", first), ("tabs/c", second)]).bill()
   expect billed.lines() == ["desktop 12 added tabs/c", "desktop -12 removed tabs/a"]
 }

@@ -1,9 +1,19 @@
-// Builds small releases for the tests.
+// Builds the releases that tests write by hand. There are two ways:
+//
+// - A test of a module's functions uses `draft_of`, or `pair_of` for two releases. It gives each
+//   resource's path and content, and the packer chooses the ids, the tables and the layout.
+// - A test that runs the command uses `spelled_out`, since what's printed depends on the layout. So
+//   does one that needs what the packer never writes, such as a content that's stored twice.
+//
+// For generated releases, see plans.tests and release.tests.
+import ./billing { Bill }
+import ./comparison { Comparison }
 import ./ledger { Ledger }
 import ./packer { Body, Draft }
+import ./plans { Entry, EntryValue, Plan }
 import ./release { Files, Release }
 
-// Each feature owns the table of the same name.
+// A draft's ownership list, unless a test gives another. Each feature owns the table of its name.
 pub const owner_list = """
   team desktop 100
   team media 0
@@ -29,3 +39,76 @@ pub fn files_of(draft: Draft, owners: Str = owner_list) -> Files {
 }
 
 pub fn ledger_of(draft: Draft) -> Ledger { Release.new(files_of(draft)).ledger }
+
+// An old release and a new one, both loaded.
+pub data Pair { before: Release, after: Release }
+
+pub fn Pair.new(
+  before: Draft,
+  after: Draft,
+  old_owners: Str = owner_list,
+  new_owners: Str = owner_list,
+) -> Pair {
+  Pair {
+    before: Release.new(files_of(before, old_owners)),
+    after: Release.new(files_of(after, new_owners)),
+  }
+}
+
+// The two releases are different builds, so their ids differ.
+pub fn pair_of(before: [(Str, Body)], after: [(Str, Body)], new_owners: Str = owner_list) -> Pair {
+  Pair.new(draft_of(before, 1), draft_of(after, 2), new_owners: new_owners)
+}
+
+pub fn Pair.compare(self) -> Comparison {
+  comparison.compare(@before.ledger, @after.ledger, @after.owners.budgets)
+}
+
+pub fn Pair.bill(self) -> Bill {
+  billing.bill(@before.ledger, @after.ledger, @before.owners, @after.owners, none)
+}
+
+// Writes just these entries, payloads and strings, in this order. The ids count up from 1.
+pub fn spelled_out(
+  build: u32,
+  entries: [(Str, EntryValue)],
+  owners: Str,
+  payloads: [Text] = [],
+  strings: [Text] = [],
+  alignment: u32 = 1,
+) -> Files {
+  plan = Plan {
+    build,
+    alignment,
+    payloads,
+    strings,
+    entries: List.filled_by(entries.size, at => {
+      Entry { path: entries[at].0, id: u32(at + 1), value: entries[at].1 }
+    }),
+    budgets: Map(),
+    teams: Map(),
+    features: Map(),
+  }
+
+  Files { ..plan.files(), owners }
+}
+
+// An ownership list that many spelled-out releases share.
+pub const two_teams = """
+  team desktop 100
+  team media 100
+  feature tabs desktop tabs
+  feature video media video
+  """
+
+// It has a payload that two teams share, an alias, and a string that nobody owns.
+pub fn small_release() -> Files {
+  spelled_out(
+    1,
+    [("icon", :payload(0)), ("logo", :alias("icon")), ("ok", :string(0))],
+    "team ui 0\nteam art 0\nfeature tabs ui icon\nfeature brand art logo\n",
+    ["x".repeat(17)],
+    ["OK"],
+    alignment: 16,
+  )
+}

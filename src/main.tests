@@ -4,15 +4,10 @@ import server/scenarios {
   CommandResult, check_all_or_nothing, check_concurrent, read_file, run_command, start_command,
   write_file,
 }
-import ./fixtures { draft_of, files_of, payload }
+import ./fixtures { small_release, spelled_out, two_teams }
 import ./model
-import ./plans
+import ./plans { EntryValue }
 import ./scenes { printed, printed_map, refusal, run_on, tables_in, with_tool, write_release }
-
-fn small_release() -> release.Files {
-  draft = draft_of([("icon", payload(21)), ("logo", :alias("icon")), ("ok", :string("OK"))])
-  files_of(draft, "team ui 0\nteam art 0\nfeature tabs ui icon\nfeature brand art logo\n")
-}
 
 test "map lists every byte and who pays for it" with scenarios {
   with_tool(() => {
@@ -173,12 +168,11 @@ test "the changes that --top leaves out still count" with scenarios {
 }
 
 test "the new release's budgets decide the exit code" with scenarios {
+  entries: List<(Str, EntryValue)> = [("tabs", :nested_table), ("tabs/icon", :payload(0))]
+  before = spelled_out(1, entries, "team ui 9\nfeature tabs ui tabs", ["x".repeat(46)], [], 16)
+  after = spelled_out(1, entries, "team ui 10\nfeature tabs ui tabs", ["x".repeat(56)], [], 16)
   with_tool(() => {
-    var draft = draft_of([("tabs/icon", payload(50))])
-    write_release("old", files_of(draft, "team ui 9\nfeature tabs ui tabs"))
-    draft.resources["tabs/icon"] = payload(60)
-    write_release("new", files_of(draft, "team ui 10\nfeature tabs ui tabs"))
-    expect run_command("compare old new").exit_code == 0
+    expect run_on(before, after, "compare old new").exit_code == 0
 
     write_file("old/owners.txt", "team ui 10\nfeature tabs ui tabs")
     write_file("new/owners.txt", "team ui 9\nfeature tabs ui tabs")
@@ -216,9 +210,10 @@ test "a list whose lines end in CR alone isn't taken for one long comment" with 
 
 test "a path, team or feature may have 1,024 bytes, and no more" with scenarios {
   with_tool(() => {
-    longest = "t".repeat(1022) + "/a"
-    draft = draft_of([(longest, payload(4))])
-    write_release("r", files_of(draft, "team {longest} 0\nfeature {longest} {longest} {longest}"))
+    top = "t".repeat(1022)
+    longest = "{top}/a"
+    owners = "team {longest} 0\nfeature {longest} {longest} {longest}"
+    write_release("r", spelled_out(1, [(top, :nested_table), (longest, :payload(0))], owners, [""]))
     expect run_command("map r").stdout.ends_with("\t{longest}\t{longest}\t{longest}\n")
 
     for line in ["team {longest}b 0", "feature {longest}b ui"] {
@@ -227,7 +222,8 @@ test "a path, team or feature may have 1,024 bytes, and no more" with scenarios 
         == refusal("r/owners.txt: line 2: a name is longer than 1,024 bytes")
     }
 
-    write_release("r", files_of(draft_of([(longest + "b", payload(4))])))
+    too_long = spelled_out(1, [(top, :nested_table), (longest + "b", :payload(0))], two_teams, [""])
+    write_release("r", too_long)
     outcome = run_command("map r")
     expect outcome.exit_code == 2 and outcome.stdout.is_empty()
     expect outcome.stderr.starts_with("accountant: r/names.txt: the path of id ")
@@ -237,7 +233,7 @@ test "a path, team or feature may have 1,024 bytes, and no more" with scenarios 
 
 // Its bundle has the ids 1, 2 and 3.
 fn release_named_by(build: u32, names: Str, payloads: [Text] = ["abcdef"]) -> release.Files {
-  files = plans.spelled_out(
+  files = spelled_out(
     build,
     [("tabs", :nested_table), ("tabs/strip.js", :payload(0)), ("play", :string(0))],
     "team desktop 0\nteam media 0\nfeature tabs desktop tabs\nfeature player media play\n",
@@ -354,7 +350,7 @@ test "only a list of exactly the bundle's ids gives a report or a map" (
 }
 
 test "renaming a feature leaves the odd bytes with its team" with scenarios {
-  entries: List<(Str, plans.Body)> = [
+  entries: List<(Str, EntryValue)> = [
     ("a", :nested_table),
     ("a/yes", :string(0)),
     ("a/close", :string(1)),
@@ -366,8 +362,8 @@ test "renaming a feature leaves the odd bytes with its team" with scenarios {
   ]
   strings: List<Text> = ["Yes", "Close", "Next tab?"]
   owners = "team desktop 0\nteam media 0\nfeature tabs desktop a\nfeature player media b\n"
-  before = plans.spelled_out(1, entries, owners, strings: strings)
-  after = plans.spelled_out(2, entries, owners.replace("player", "video"), strings: strings)
+  before = spelled_out(1, entries, owners, strings: strings)
+  after = spelled_out(2, entries, owners.replace("player", "video"), strings: strings)
   with_tool(() => {
     expected = """
       From build 1 to build 2: 0 bytes
@@ -392,8 +388,8 @@ test "renaming a feature leaves the odd bytes with its team" with scenarios {
 }
 
 test "odd bytes and the lines of a byte range go by team, and then by feature" with scenarios {
-  font = plans.Body.payload(0)
-  files = plans.spelled_out(
+  font = EntryValue.payload(0)
+  files = spelled_out(
     3,
     [("v", font), ("w", font), ("x", :alias("v")), ("y", font), ("z", font)],
     """
@@ -430,14 +426,14 @@ test "odd bytes and the lines of a byte range go by team, and then by feature" w
 
 test "the last tie between two possible renames goes by team" with scenarios {
   teams = "team desktop 0\nteam media 0\nteam web 20\n"
-  before = plans.spelled_out(
+  before = spelled_out(
     1,
     [("p", :payload(0)), ("q", :payload(1))],
     teams + "feature tabs desktop p\nfeature audio media q\n",
     ["icon", "icon"],
   )
 
-  after = plans.spelled_out(2, [("r", :payload(0))], teams + "feature forms web r\n", ["icon"])
+  after = spelled_out(2, [("r", :payload(0))], teams + "feature forms web r\n", ["icon"])
   with_tool(() => {
     expected = """
       From build 1 to build 2: -20 bytes
@@ -514,15 +510,15 @@ test "a feature's new name changes no team's share, growth or verdict" (
 test "a team isn't billed when another stops sharing its font" with scenarios {
   owners =
     "team desktop 100\nteam media 100\nfeature tabs desktop tabs\nfeature player media player"
-  entries: List<(Str, plans.Body)> = [
+  entries: List<(Str, EntryValue)> = [
     ("tabs", :nested_table),
     ("tabs/sans.woff", :payload(0)),
     ("player", :nested_table),
     ("player/title", :string(0)),
     ("player/sans.woff", :alias("tabs/sans.woff")),
   ]
-  before = plans.spelled_out(1, entries, owners, ["F".repeat(1024)], ["Play"])
-  after = plans.spelled_out(2, entries[..4], owners, ["F".repeat(1024)], ["Play"])
+  before = spelled_out(1, entries, owners, ["F".repeat(1024)], ["Play"])
+  after = spelled_out(2, entries[..4], owners, ["F".repeat(1024)], ["Play"])
   expected = """
     From build 1 to build 2: -12 bytes
 
@@ -541,7 +537,7 @@ test "a team isn't billed when another stops sharing its font" with scenarios {
 }
 
 test "a handover costs nothing, and a feature's changes go to its new team" with scenarios {
-  before = plans.spelled_out(
+  before = spelled_out(
     1,
     [
       ("pdf", :nested_table),
@@ -561,7 +557,7 @@ test "a handover costs nothing, and a feature's changes go to its new team" with
     ["v".repeat(512), "h".repeat(100), "s".repeat(300), "c".repeat(60)],
   )
 
-  after = plans.spelled_out(
+  after = spelled_out(
     2,
     [
       ("pdf", :nested_table),
@@ -603,7 +599,7 @@ test "a new copy's users are billed for its padding too" with scenarios {
     feature settings desktop settings
     feature player media player
     """
-  before = plans.spelled_out(
+  before = spelled_out(
     1,
     [
       ("tabs", :nested_table),
@@ -616,7 +612,7 @@ test "a new copy's users are billed for its padding too" with scenarios {
     alignment: 64,
   )
 
-  after = plans.spelled_out(
+  after = spelled_out(
     2,
     [
       ("tabs", :nested_table),
@@ -673,7 +669,7 @@ test "the paths decide who pays for a split, and who's credited for a merge" wit
     feature keys security keys
     """
   (font, logo, lock) = ("b".repeat(100), "l".repeat(20), "a".repeat(40))
-  before = plans.spelled_out(
+  before = spelled_out(
     1,
     [
       ("tabs", :nested_table),
@@ -689,7 +685,7 @@ test "the paths decide who pays for a split, and who's credited for a merge" wit
     [font, logo, logo, lock],
   )
 
-  after = plans.spelled_out(
+  after = spelled_out(
     2,
     [
       ("tabs", :nested_table),
@@ -731,14 +727,14 @@ test "the paths decide who pays for a split, and who's credited for a merge" wit
 test "a rename whose old path is used again shows just its entries" with scenarios {
   owners = "team desktop 0\nfeature tabs desktop tabs"
   payloads: List<Text> = ["x".repeat(10), "y".repeat(50)]
-  before = plans.spelled_out(
+  before = spelled_out(
     1,
     [("tabs", :nested_table), ("tabs/a", :payload(0)), ("tabs/b", :payload(1))],
     owners,
     payloads,
   )
 
-  after = plans.spelled_out(
+  after = spelled_out(
     2,
     [("tabs", :nested_table), ("tabs/b", :payload(0)), ("tabs/c", :payload(1))],
     owners,
@@ -762,16 +758,9 @@ test "a rename whose old path is used again shows just its entries" with scenari
   })
 }
 
-const two_teams = """
-  team desktop 100
-  team media 100
-  feature tabs desktop tabs
-  feature video media video
-  """
-
 test "renames alone bill nobody, though a content is stored three times" with scenarios {
   font = "a".repeat(each(300, 50_000))
-  before = plans.spelled_out(
+  before = spelled_out(
     1,
     [
       ("tabs", :nested_table),
@@ -803,7 +792,7 @@ test "renames alone bill nobody, though a content is stored three times" with sc
 
 test "a move onto an existing path isn't billed for the copy that moved" with scenarios {
   font = "f".repeat(50_000)
-  before = plans.spelled_out(
+  before = spelled_out(
     1,
     [
       ("tabs", :nested_table),
@@ -815,7 +804,7 @@ test "a move onto an existing path isn't billed for the copy that moved" with sc
     [font, "0123456789"],
   )
 
-  after = plans.spelled_out(
+  after = spelled_out(
     2,
     [("tabs", :nested_table), ("video", :nested_table), ("video/font", :payload(0))],
     two_teams,
@@ -845,7 +834,7 @@ test "a move onto an existing path isn't billed for the copy that moved" with sc
 test "a move whose old path is used again isn't billed, and padding goes with its copy"
     with scenarios {
   (font, clip) = ("a".repeat(300), "c".repeat(520))
-  before = plans.spelled_out(
+  before = spelled_out(
     1,
     [
       ("tabs", :nested_table),
@@ -859,7 +848,7 @@ test "a move whose old path is used again isn't billed, and padding goes with it
     alignment: 16,
   )
 
-  after = plans.spelled_out(
+  after = spelled_out(
     2,
     [
       ("video", :nested_table),
@@ -898,7 +887,7 @@ test "a move whose old path is used again isn't billed, and padding goes with it
 test "when a content gains or loses a copy, the last path is billed or credited" with scenarios {
   (font, clip) = ("a".repeat(300), "c".repeat(520))
   owners = two_teams.replace("video", "album")
-  entries: List<(Str, plans.Body)> = [
+  entries: List<(Str, EntryValue)> = [
     ("tabs", :nested_table),
     ("tabs/a", :payload(0)),
     ("tabs/b", :payload(1)),
@@ -908,8 +897,8 @@ test "when a content gains or loses a copy, the last path is billed or credited"
     ("album/b", :payload(2)),
     ("album/c", :payload(4)),
   ]
-  before = plans.spelled_out(1, entries, owners, [font, "1", "2", clip, clip, "3"])
-  after = plans.spelled_out(2, entries, owners, ["4", font, font, "5", "6", clip])
+  before = spelled_out(1, entries, owners, [font, "1", "2", clip, clip, "3"])
+  after = spelled_out(2, entries, owners, ["4", font, font, "5", "6", clip])
   expected = """
     From build 1 to build 2: -220 bytes
 
@@ -935,14 +924,14 @@ test "when a content gains or loses a copy, the last path is billed or credited"
 }
 
 test "a handover isn't billed when a file's name changes with its content" with scenarios {
-  before = plans.spelled_out(
+  before = spelled_out(
     1,
     [("pdf", :nested_table), ("pdf/v-1a.js", :payload(0))],
     "team desktop 100\nteam media 100\nfeature tabs desktop pdf",
     ["a".repeat(50_000)],
   )
 
-  after = plans.spelled_out(
+  after = spelled_out(
     2,
     [("pdf", :nested_table), ("pdf/v-2b.js", :payload(0))],
     "team desktop 100\nteam media 100\nfeature tabs desktop\nfeature video media pdf",
@@ -969,7 +958,7 @@ test "a handover isn't billed when a file's name changes with its content" with 
 
 test "a credit goes by the new list's path, unless the old list had a longer one" with scenarios {
   teams = "team desktop 100\nteam media 100\n"
-  before = plans.spelled_out(
+  before = spelled_out(
     1,
     [
       ("pdf", :nested_table),
@@ -987,7 +976,7 @@ test "a credit goes by the new list's path, unless the old list had a longer one
     ["a".repeat(300), "h".repeat(50), "k".repeat(70), "m".repeat(20), "z"],
   )
 
-  after = plans.spelled_out(
+  after = spelled_out(
     2,
     [
       ("pdf", :nested_table),
@@ -1028,29 +1017,29 @@ test "a credit goes by the new list's path, unless the old list had a longer one
 }
 
 test "an empty ownership list doesn't pass the gate" with scenarios {
-  entries: List<(Str, plans.Body)> = [
+  entries: List<(Str, EntryValue)> = [
     ("tabs", :nested_table),
     ("tabs/a", :payload(0)),
     ("video", :nested_table),
     ("video/b", :payload(1)),
   ]
   size = each(300, 50_000)
-  before = plans.spelled_out(1, entries, two_teams, ["a".repeat(size), "b"])
-  after = plans.spelled_out(2, entries, "", ["a", "b".repeat(size)])
+  before = spelled_out(1, entries, two_teams, ["a".repeat(size), "b"])
+  after = spelled_out(2, entries, "", ["a", "b".repeat(size)])
   with_tool(() => {
     expect run_on(before, after, "bill old new") == refusal("new/owners.txt: no team is declared")
   })
 }
 
 test "a comment doesn't give a path away" with scenarios {
-  entries: List<(Str, plans.Body)> = [
+  entries: List<(Str, EntryValue)> = [
     ("tabs", :nested_table),
     ("video", :nested_table),
     ("video/v", :payload(0)),
   ]
   owners = two_teams.replace("desktop tabs", "desktop tabs # not video/v")
-  before = plans.spelled_out(1, entries, owners, ["v"])
-  after = plans.spelled_out(2, entries, owners, ["v".repeat(50_000)])
+  before = spelled_out(1, entries, owners, ["v"])
+  after = spelled_out(2, entries, owners, ["v".repeat(50_000)])
   expected = """
     From build 1 to build 2: +49,999 bytes
 
@@ -1070,7 +1059,7 @@ test "a comment doesn't give a path away" with scenarios {
 
 test "any word of an ownership list may begin a comment, but a name may begin with #"
     with scenarios {
-  files = plans.spelled_out(
+  files = spelled_out(
     1,
     [
       ("tabs", :nested_table),
@@ -1152,7 +1141,7 @@ test "the sample's bill is the same whatever its ids" with scenarios {
 fn releases_with_more_overhead() -> (release.Files, release.Files) {
   owners = "team media 0\nfeature player media player"
   payloads: List<Text> = ["kkkkk", "g".repeat(100)]
-  kept: List<(Str, plans.Body)> = [
+  kept: List<(Str, EntryValue)> = [
     ("player", :nested_table),
     ("player/icon", :payload(0)),
     ("player/title", :string(0)),
@@ -1160,8 +1149,8 @@ fn releases_with_more_overhead() -> (release.Files, release.Files) {
   before = kept + [("player/intro", :payload(1))]
   after = kept + [("player/stop", :string(1))]
   (
-    plans.spelled_out(1, before, owners, payloads, ["Play"], 4),
-    plans.spelled_out(2, after, owners, payloads, ["Play all", "Stop"], 16),
+    spelled_out(1, before, owners, payloads, ["Play"], 4),
+    spelled_out(2, after, owners, payloads, ["Play all", "Stop"], 16),
   )
 }
 
@@ -1227,8 +1216,8 @@ fn with_copies_dealt(plan: plans.Plan, seed: u64) -> plans.Plan {
   dealt.strings += plan.strings
   for edit entry in dealt.entries {
     if rng.below(2) == 0 { continue }
-    if entry.body is :payload(position) { entry.body = :payload(position + plan.payloads.size) }
-    if entry.body is :string(position) { entry.body = :string(position + plan.strings.size) }
+    if entry.value is :payload(position) { entry.value = :payload(position + plan.payloads.size) }
+    if entry.value is :string(position) { entry.value = :string(position + plan.strings.size) }
   }
 
   dealt
@@ -1256,8 +1245,8 @@ test "whoever stays is never billed, whatever their ids, owners, padding and sha
 
   var gone = Set<Text>()
   for at, entry in before.entries {
-    is_target = before.entries.any(each => each.body == :alias(entry.path))
-    if entry.body != :nested_table and not is_target and ((leaving >> at) & 1) == 1 {
+    is_target = before.entries.any(each => each.value == :alias(entry.path))
+    if entry.value != :nested_table and not is_target and ((leaving >> at) & 1) == 1 {
       _ = gone.add(entry.path)
     } else {
       after.entries.push(plans.Entry { ..entry, id: ~entry.id })
@@ -1278,10 +1267,12 @@ test "whoever stays is never billed, whatever their ids, owners, padding and sha
 test "nobody is billed when resources trade their copies" (seed: u64, deal: u64) with scenarios {
   before = with_copies_dealt(plans.draw(seed), deal)
   var rng = random.new(deal), after = copy before
-  var bodies = before.entries.map(entry => copy entry.body).filter(is_stored)
-  rng.shuffle(edit bodies)
+  var values = before.entries.map(entry => copy entry.value).filter(is_stored)
+  rng.shuffle(edit values)
   for edit entry in after.entries {
-    if is_stored(entry.body) { entry.body = bodies.pop() else panic("there's one for each") }
+    if is_stored(entry.value) {
+      entry.value = values.pop() else panic("there's one for each")
+    }
   }
 
   with_tool(() => {
@@ -1292,15 +1283,15 @@ test "nobody is billed when resources trade their copies" (seed: u64, deal: u64)
   })
 }
 
-fn is_stored(body: plans.Body) -> Bool { body is :payload(_) | :string(_) }
+fn is_stored(value: EntryValue) -> Bool { value is :payload(_) | :string(_) }
 
 // Gives each resource a payload of its own that holds the hash. The hash also goes in its name,
 // unless that's one of the `fixed` paths.
 fn with_hashed_files(plan: plans.Plan, hash: Str, fixed: [Text]) -> plans.Plan {
   var hashed = plans.Plan { ..plan, alignment: 1, payloads: [], strings: [] }
   for edit entry in hashed.entries {
-    if entry.body == :nested_table { continue }
-    entry.body = :payload(hashed.payloads.size)
+    if entry.value == :nested_table { continue }
+    entry.value = :payload(hashed.payloads.size)
     hashed.payloads.push("{entry.path} {hash}")
     if not fixed.has(entry.path) { entry.path.add("-{hash}") }
   }
@@ -1365,7 +1356,7 @@ test "comments in the ownership lists change no answer" (first: u64, second: u64
 }
 
 test "a saved payload counts with its padding, and that orders the features" with scenarios {
-  entries: List<(Str, plans.Body)> = [
+  entries: List<(Str, EntryValue)> = [
     ("a.png", :payload(0)),
     ("b.png", :payload(1)),
     ("c.png", :payload(2)),
@@ -1373,8 +1364,8 @@ test "a saved payload counts with its padding, and that orders the features" wit
   owners =
     "team desktop 0\nfeature a desktop a.png\nfeature b desktop b.png\nfeature c desktop c.png"
   payloads: List<Text> = ["a".repeat(5), "b".repeat(12), "c".repeat(13)]
-  before = plans.spelled_out(1, entries, owners, payloads, alignment: 16)
-  after = plans.spelled_out(2, entries, owners, payloads, alignment: 16)
+  before = spelled_out(1, entries, owners, payloads, alignment: 16)
+  after = spelled_out(2, entries, owners, payloads, alignment: 16)
   expected = """
     From build 1 to build 2: 0 bytes
 
@@ -1399,7 +1390,7 @@ test "a saved payload counts with its padding, and that orders the features" wit
 }
 
 test "a feature saves the tables nested in its own, even an empty one" with scenarios {
-  entries: List<(Str, plans.Body)> = [
+  entries: List<(Str, EntryValue)> = [
     ("emoji", :nested_table),
     ("emoji/faces", :nested_table),
     ("emoji/faces/grin.png", :payload(0)),
@@ -1410,8 +1401,8 @@ test "a feature saves the tables nested in its own, even an empty one" with scen
   ]
   owners = "team desktop 0\nteam media 0\nfeature emoji media emoji\nfeature tabs desktop strip.js"
   payloads: List<Text> = ["x".repeat(10), "y".repeat(20), "z".repeat(30)]
-  before = plans.spelled_out(1, entries, owners, payloads, ["Emoji"])
-  after = plans.spelled_out(2, entries, owners, payloads, ["Emoji"])
+  before = spelled_out(1, entries, owners, payloads, ["Emoji"])
+  after = spelled_out(2, entries, owners, payloads, ["Emoji"])
   expected = """
     From build 1 to build 2: 0 bytes
 
@@ -1436,7 +1427,7 @@ test "a feature saves the tables nested in its own, even an empty one" with scen
 }
 
 test "a table that another feature still needs is saved by no row" with scenarios {
-  entries: List<(Str, plans.Body)> = [
+  entries: List<(Str, EntryValue)> = [
     ("ui", :nested_table),
     ("ui/x", :payload(0)),
     ("ui/tabs", :nested_table),
@@ -1446,8 +1437,8 @@ test "a table that another feature still needs is saved by no row" with scenario
   ]
   owners = "team desktop 100\nfeature shell desktop ui menu\nfeature tabs desktop ui/tabs"
   payloads: List<Text> = ["a", "bb", "ccc"]
-  before = plans.spelled_out(1, entries, owners, payloads)
-  after = plans.spelled_out(2, entries, owners, payloads)
+  before = spelled_out(1, entries, owners, payloads)
+  after = spelled_out(2, entries, owners, payloads)
   expected = """
     From build 1 to build 2: 0 bytes
 
@@ -1471,7 +1462,7 @@ test "a table that another feature still needs is saved by no row" with scenario
 }
 
 test "a table that nobody owns is saved by no row" with scenarios {
-  entries: List<(Str, plans.Body)> = [
+  entries: List<(Str, EntryValue)> = [
     ("ui", :nested_table),
     ("ui/tabs", :nested_table),
     ("ui/tabs/strip.js", :payload(0)),
@@ -1480,8 +1471,8 @@ test "a table that nobody owns is saved by no row" with scenarios {
   ]
   owners = "team desktop 0\nfeature tabs desktop ui/tabs"
   payloads: List<Text> = ["x".repeat(10), "y".repeat(20)]
-  before = plans.spelled_out(1, entries, owners, payloads, alignment: 8)
-  after = plans.spelled_out(2, entries, owners, payloads, alignment: 8)
+  before = spelled_out(1, entries, owners, payloads, alignment: 8)
+  after = spelled_out(2, entries, owners, payloads, alignment: 8)
   expected = """
     From build 1 to build 2: 0 bytes
 
@@ -1506,7 +1497,7 @@ test "a table that nobody owns is saved by no row" with scenarios {
 }
 
 test "padding is saved once, and not the header's or an unused payload's" with scenarios {
-  entries: List<(Str, plans.Body)> = [
+  entries: List<(Str, EntryValue)> = [
     ("player", :nested_table),
     ("player/play.svg", :payload(0)),
     ("player/resume.svg", :alias("player/play.svg")),
@@ -1515,8 +1506,8 @@ test "padding is saved once, and not the header's or an unused payload's" with s
   ]
   owners = "team media 0\nfeature player media player"
   payloads: List<Text> = ["p".repeat(9), "jjj"]
-  before = plans.spelled_out(1, entries, owners, payloads, ["Play"], alignment: 32)
-  after = plans.spelled_out(2, entries, owners, payloads, ["Play"], alignment: 32)
+  before = spelled_out(1, entries, owners, payloads, ["Play"], alignment: 32)
+  after = spelled_out(2, entries, owners, payloads, ["Play"], alignment: 32)
   expected = """
     From build 1 to build 2: 0 bytes
 
@@ -1539,7 +1530,7 @@ test "padding is saved once, and not the header's or an unused payload's" with s
 }
 
 test "savings have the new release's padding, which is still overhead elsewhere" with scenarios {
-  entries: List<(Str, plans.Body)> = [
+  entries: List<(Str, EntryValue)> = [
     ("strip.js", :payload(0)),
     ("emoji", :nested_table),
     ("emoji/grin.png", :payload(1)),
@@ -1548,8 +1539,8 @@ test "savings have the new release's padding, which is still overhead elsewhere"
   owners =
     "team desktop 100\nteam media 100\nfeature tabs desktop strip.js\nfeature emoji media emoji"
   payloads: List<Text> = ["s".repeat(60), "ggggg", "wwwwww"]
-  before = plans.spelled_out(1, entries, owners, payloads)
-  after = plans.spelled_out(2, entries, owners, payloads, alignment: 64)
+  before = spelled_out(1, entries, owners, payloads)
+  after = spelled_out(2, entries, owners, payloads, alignment: 64)
   compared = """
     From build 1 to build 2: +149 bytes
 

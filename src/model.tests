@@ -16,7 +16,7 @@ fn team_of(plan: Plan, feature: Str) -> Text { plan.teams.get(feature) else "(un
 // These are in order of team, then of feature and then of path, which is how ties are settled.
 fn resource_paths(plan: Plan) -> List<Text> {
   plan.entries
-    .filter(entry => entry.body != :nested_table)
+    .filter(entry => entry.value != :nested_table)
     .map(entry => copy entry.path)
     .sorted_by(path => (team_of(plan, feature_of(plan, path)), feature_of(plan, path), copy path))
 }
@@ -24,7 +24,7 @@ fn resource_paths(plan: Plan) -> List<Text> {
 // Returns the entry that holds a resource's content, which is its own unless it's an alias.
 pub fn target_of(plan: Plan, path: Str) -> plans.Entry {
   entry = plan.entry_at(path)
-  if entry.body is :alias(target) { plan.entry_at(target) } else { entry }
+  if entry.value is :alias(target) { plan.entry_at(target) } else { entry }
 }
 
 fn add_padding(edit stretches: List<Stretch>, alignment: u32) {
@@ -39,19 +39,19 @@ fn stretches_of(plan: Plan) -> List<Stretch> {
   var stretches: List<Stretch> = [Stretch { kind: "header", size: 24 }]
   add_padding(edit stretches, plan.alignment)
   for position, content in plan.payloads {
-    readers = paths.filter(path => target_of(plan, path).body == :payload(position))
+    readers = paths.filter(path => target_of(plan, path).value == :payload(position))
     stretches.push(Stretch { kind: "payload", size: 4 + content.size, readers })
     add_padding(edit stretches, plan.alignment)
   }
 
   for position, content in plan.strings {
-    readers = paths.filter(path => target_of(plan, path).body == :string(position))
+    readers = paths.filter(path => target_of(plan, path).value == :string(position))
     stretches.push(Stretch { kind: "string", size: 4 + content.size, readers })
   }
 
   for entry in plan.entries {
     readers = paths.filter(path => path == entry.path or target_of(plan, path).path == entry.path)
-    kind = if entry.body == :nested_table { "table" } else { "entry" }
+    kind = if entry.value == :nested_table { "table" } else { "entry" }
     stretches.push(Stretch { kind, size: 12, readers })
   }
 
@@ -119,7 +119,7 @@ fn holdings_of(plan: Plan) -> List<Holding> {
       path,
       feature,
       team: team_of(plan, feature),
-      content: match target_of(plan, path).body {
+      content: match target_of(plan, path).value {
         :payload(position) => plan.payloads[position]
         :string(position) => plan.strings[position]
         :nested_table | :alias(_) => panic("an alias points at a payload's or a string's entry")
@@ -185,14 +185,14 @@ fn team_table(before: Plan, after: Plan) -> List<Text> {
 fn goes_with(plan: Plan, table_path: Str, feature: Str) -> Bool {
   plan.entries.all(entry => {
     is_tied = entry.path.starts_with("{table_path}/")
-      or (entry.body is :alias(target) and target.starts_with("{table_path}/"))
+      or (entry.value is :alias(target) and target.starts_with("{table_path}/"))
     not is_tied or feature_of(plan, entry.path) == feature
   })
 }
 
 fn savings_of(plan: Plan, feature: Str) -> Int {
   table_count = plan.entries.count(entry => {
-    entry.body == :nested_table
+    entry.value == :nested_table
       and feature != "(unowned)"
       and feature_of(plan, entry.path) == feature
       and goes_with(plan, entry.path, feature)

@@ -1,5 +1,6 @@
+import ./fixtures { spelled_out }
 import ./matching
-import ./plans { Body }
+import ./plans { EntryValue }
 import ./release { Release }
 
 // Each resource is written as PATH=N, for payload N. The first two payloads have the same content.
@@ -7,11 +8,11 @@ import ./release { Release }
 fn ledger_with(resources: Str) -> Ledger {
   entries = resources.words().map(word => {
     (path, digits) = word.cut('=')
-    (path, Body.payload(digits?.to_int() else panic("a resource has a payload")))
+    (path, EntryValue.payload(digits?.to_int() else panic("a resource has a payload")))
   })
 
   owners = "team art 0\nteam ui 0\nfeature brand art c\nfeature menu ui b\nfeature tabs ui a"
-  Release.new(plans.spelled_out(1, entries, owners, ["font", "font", "logo"])).ledger
+  Release.new(spelled_out(1, entries, owners, ["font", "font", "logo"])).ledger
 }
 
 // Returns the numbers of the paired payloads, in the old release and in the new one.

@@ -1,13 +1,19 @@
 // Generates releases that the packer never would, and writes their files straight from FORMAT.md.
 // They have any alignment and ids, bytes that are stored twice or never used, empty tables, and an
-// ownership list of their own.
+// ownership list of their own. To write a release by hand, use fixtures.tests.
 import random
 import ./release { Files }
 
-// A table's entry counts its members, and an alias holds its target's path.
-pub type Body = nested_table | payload(position: Size) | string(position: Size) | alias(path: Text)
+// An entry's tag and value, as in FORMAT.md. It points at what the plan stores, so that a plan can
+// store one content twice. A table's entry counts its members, and an alias holds its target's
+// path.
+pub type EntryValue =
+  | nested_table
+  | payload(position: Size)
+  | string(position: Size)
+  | alias(path: Text)
 
-pub data Entry { path: Text, id: u32, body: Body }
+pub data Entry { path: Text, id: u32, value: EntryValue }
 
 // All that a well-formed release says.
 pub data Plan {
@@ -56,12 +62,17 @@ fn Plan.draw_members(edit self, edit rng: random.Rng, table_path: Str) {
   for path in paths {
     if table_paths.has(path) {
       if rng.below(5) == 0 { continue }
-      @entries.push(Entry { path, id: 0, body: :nested_table })
+      @entries.push(Entry { path, id: 0, value: :nested_table })
       @draw_members(edit rng, path)
     } else if rng.below(3) > 0 and not (@payloads.is_empty() and @strings.is_empty()) {
       at = rng.below(@payloads.size + @strings.size)
-      body: Body = if at < @payloads.size { :payload(at) } else { :string(at - @payloads.size) }
-      @entries.push(Entry { path, id: 0, body })
+      value: EntryValue = if at < @payloads.size {
+        :payload(at)
+      } else {
+        :string(at - @payloads.size)
+      }
+
+      @entries.push(Entry { path, id: 0, value })
     }
   }
 }
@@ -70,14 +81,14 @@ fn Plan.draw_members(edit self, edit rng: random.Rng, table_path: Str) {
 fn Plan.draw_aliases(edit self, edit rng: random.Rng) {
   var positions = List<Size>()
   for position, entry in @entries {
-    if entry.body != :nested_table { positions.push(position) }
+    if entry.value != :nested_table { positions.push(position) }
   }
 
   rng.shuffle(edit positions)
   alias_count = rng.below(positions.size / 2 + 1)
   targets = positions[alias_count..].map(position => copy @entries[position].path)
   for position in positions[..alias_count] {
-    @entries[position].body = :alias(pick(edit rng, targets))
+    @entries[position].value = :alias(pick(edit rng, targets))
   }
 }
 
@@ -151,7 +162,7 @@ fn Plan.bundle_bytes(self) -> List<u8> {
   }
 
   for entry in @entries {
-    numbers: [u32; 3] = match entry.body {
+    numbers: [u32; 3] = match entry.value {
       :nested_table => [entry.id, 0, @member_count(entry.path)]
       :payload(position) => [entry.id, 1, u32(position)]
       :string(position) => [entry.id, 2, u32(position)]
@@ -172,31 +183,6 @@ pub fn Plan.files(self) -> Files {
   Files { bundle: @bundle_bytes(), names, owners }
 }
 
-// Writes a release that a test spells out. Its ids count up from 1.
-pub fn spelled_out(
-  build: u32,
-  entries: [(Str, Body)],
-  owners: Str,
-  payloads: [Text] = [],
-  strings: [Text] = [],
-  alignment: u32 = 1,
-) -> Files {
-  plan = Plan {
-    build,
-    alignment,
-    payloads,
-    strings,
-    entries: List.filled_by(entries.size, at => {
-      Entry { path: entries[at].0, id: u32(at + 1), body: entries[at].1 }
-    }),
-    budgets: Map(),
-    teams: Map(),
-    features: Map(),
-  }
-
-  Files { ..plan.files(), owners }
-}
-
 fn has_repeats(texts: [Text]) -> Bool { Set.of(texts).size < texts.size }
 
 test "the first hundred seeds have each thing that the packer never writes" {
@@ -205,13 +191,13 @@ test "the first hundred seeds have each thing that the packer never writes" {
   expect plans.any(plan => has_repeats(plan.payloads))
   expect plans.any(plan => has_repeats(plan.strings))
   expect plans.any(plan => {
-    not plan.strings.is_empty() and plan.entries.all(entry => entry.body != :string(0))
+    not plan.strings.is_empty() and plan.entries.all(entry => entry.value != :string(0))
   })
 
   expect plans.any(plan => plan.entries.any(entry => {
-    entry.body == :nested_table and plan.member_count(entry.path) == 0
+    entry.value == :nested_table and plan.member_count(entry.path) == 0
   }))
 
-  expect plans.any(plan => plan.entries.any(entry => entry.body is :alias(_)))
+  expect plans.any(plan => plan.entries.any(entry => entry.value is :alias(_)))
   expect Set.of(plans.filter_map(plan => plan.teams.get("tabs"))).size == 3
 }

@@ -1,7 +1,6 @@
 // Checks generated releases against a slow model that's written from the rules in NOTES.md. The
 // model works on drafts, and calls none of the code that reads bundles or divides them.
-import ./comparison { Comparison }
-import ./fixtures { files_of }
+import ./fixtures { Pair, files_of }
 import ./packer { Body, Draft }
 
 // These are in order of team and then of name, which is how odd bytes are handed out.
@@ -86,11 +85,6 @@ fn model_team_share(draft: Draft, team: Str) -> Int {
   Feature.all.sum(feature => if feature.team == team { model_share(draft, feature) } else { 0 })
 }
 
-fn compare_drafts(before: Draft, after: Draft) -> Comparison {
-  current = Release.new(files_of(after))
-  comparison.compare(Release.new(files_of(before)).ledger, current.ledger, current.owners.budgets)
-}
-
 test "each feature's share is the model's" (items: List<Item>, build: u32) {
   draft = draft_from(items, build)
   accounts = Release.new(files_of(draft)).ledger.accounts
@@ -103,7 +97,7 @@ test "each feature's share is the model's" (items: List<Item>, build: u32) {
 test "each team's shares and budget are the model's" (first: List<Item>, second: List<Item>) {
   before = draft_from(first, 1)
   after = draft_from(second, 2)
-  for name, team in compare_drafts(before, after).teams {
+  for name, team in Pair.new(before, after).compare().teams {
     expect team.before == model_team_share(before, name)
     expect team.after == model_team_share(after, name)
     expect team.budget == if name == "desktop" { 100 } else { 0 }
@@ -132,7 +126,7 @@ test "really removing a feature frees just what was promised" (items: List<Item>
 }
 
 test "new ids change nothing" (items: List<Item>, first_build: u32, second_build: u32) {
-  compared = compare_drafts(draft_from(items, first_build), draft_from(items, second_build))
+  compared = Pair.new(draft_from(items, first_build), draft_from(items, second_build)).compare()
   expect compared.teams.all((_, team) => team.changes.is_empty() and team.growth() == 0)
 }
 
@@ -147,7 +141,7 @@ test "renaming everything adds nothing, and no team grows" (items: List<Item>) {
     }
   }
 
-  for _, team in compare_drafts(before, after).teams {
+  for _, team in Pair.new(before, after).compare().teams {
     expect team.growth() == 0
 
     // A feature's odd bytes may move between its own resources.

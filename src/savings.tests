@@ -1,8 +1,8 @@
 import ./bundle { Content }
-import ./fixtures { draft_of, files_of, payload }
+import ./fixtures { draft_of, files_of, payload, spelled_out }
 import ./model
 import ./packer { Body }
-import ./plans { Plan }
+import ./plans { EntryValue, Plan }
 import ./release { Files, Release }
 
 fn savings_in(files: Files) -> Text {
@@ -28,18 +28,18 @@ expect savings_for([("tabs/a", payload(100)), ("tabs/b", :alias("tabs/a"))]) == 
 expect savings_for([("misc/a", payload(100))]) == "(unowned) 124"
 
 test "a table stays if another feature has something in it, at any depth" {
-  entries: List<(Str, plans.Body)> = [
+  entries: List<(Str, EntryValue)> = [
     ("ui", :nested_table),
     ("ui/before", :nested_table),
     ("ui/bar", :nested_table),
-    ("ui/bar/guest", each(plans.Body.nested_table, plans.Body.string(0))),
+    ("ui/bar/guest", each(EntryValue.nested_table, EntryValue.string(0))),
     ("ui/after", :nested_table),
   ]
   owners = "team desktop 0\nfeature shell desktop ui\nfeature tabs desktop ui/bar/guest"
   guest_bytes = if entries[3].1 == :nested_table { 12 } else { 12 + 6 }
 
   // Only ui/before and ui/after go with shell.
-  expect savings_in(plans.spelled_out(1, entries, owners, strings: ["OK"]))
+  expect savings_in(spelled_out(1, entries, owners, strings: ["OK"]))
     == "shell 24, tabs {guest_bytes}"
 }
 
@@ -66,18 +66,18 @@ fn drop_unread(edit pool: List<Text>, was_read: [Size], is_read: [Size]) -> List
 }
 
 fn Plan.payloads_read(self) -> List<Size> {
-  @entries.filter_map(entry => if entry.body is :payload(at) { at } else { none })
+  @entries.filter_map(entry => if entry.value is :payload(at) { at } else { none })
 }
 
 fn Plan.strings_read(self) -> List<Size> {
-  @entries.filter_map(entry => if entry.body is :string(at) { at } else { none })
+  @entries.filter_map(entry => if entry.value is :string(at) { at } else { none })
 }
 
 // Builds the release again without a feature. All else keeps its path, and what was unused stays.
 fn Plan.without(self, feature: Str) -> Plan {
   var needed = Set<Text>()
   for entry in @entries {
-    is_unowned_table = entry.body == :nested_table and feature == "(unowned)"
+    is_unowned_table = entry.value == :nested_table and feature == "(unowned)"
     if model.feature_of(self, entry.path) == feature and not is_unowned_table { continue }
     for start in [entry.path, model.target_of(self, entry.path).path] {
       var path: Str = start
@@ -92,12 +92,12 @@ fn Plan.without(self, feature: Str) -> Plan {
   payloads = drop_unread(edit rest.payloads, @payloads_read(), rest.payloads_read())
   strings = drop_unread(edit rest.strings, @strings_read(), rest.strings_read())
   for edit entry in rest.entries {
-    if entry.body is :payload(at) {
-      entry.body = :payload(payloads.find(at) else panic("it's read"))
+    if entry.value is :payload(at) {
+      entry.value = :payload(payloads.find(at) else panic("it's read"))
     }
 
-    if entry.body is :string(at) {
-      entry.body = :string(strings.find(at) else panic("it's read"))
+    if entry.value is :string(at) {
+      entry.value = :string(strings.find(at) else panic("it's read"))
     }
   }
 
