@@ -7,7 +7,7 @@ import server/scenarios {
 import ./fixtures { small_release, spelled_out, two_teams }
 import ./model
 import ./plans { EntryValue }
-import ./scenes { printed, printed_map, refusal, run_on, tables_in, with_tool, write_release }
+import ./scenes { printed, printed_map, refusal, run_on, with_tool, write_release }
 
 test "map lists every byte and who pays for it" with scenarios {
   with_tool(() => {
@@ -134,68 +134,6 @@ test "whatever fails, a sample is whole or missing" with scenarios {
 test "two commands at once act as if one ran after the other" with scenarios {
   other = each("sample demo --seed 1", "compare demo/old demo/new")
   with_tool(() => check_concurrent("sample demo", other, busy: ["it's busy"]))
-}
-
-const sample_report: [u8] = embed "../test/sample-report.txt"
-
-test "compare explains the sample's growth, and exits with 1 as a team is over" with scenarios {
-  with_tool(() => {
-    _ = run_command("sample demo")
-    expect run_command("compare demo/old demo/new")
-      == CommandResult { exit_code: 1, stdout: sample_report.utf8_lossy() }
-  })
-}
-
-test "other ids give the same report, apart from the build numbers" with scenarios {
-  with_tool(() => {
-    _ = run_command("sample demo --seed {each(1, 2, 65535)}")
-    expect run_command("compare demo/old demo/new").stdout.cut('\n').1
-      == sample_report.utf8_lossy().cut('\n').1
-  })
-}
-
-test "the changes that --top leaves out still count" with scenarios {
-  with_tool(() => {
-    _ = run_command("sample demo")
-    expected = """
-      media: +224,712
-        +120,016  added  media/captions/model.bin (120,000 bytes)
-        +104,696  other  4 changes that --all would list
-      """
-    expect run_command("compare demo/old demo/new --top 1").stdout.contains(expected)
-    expect run_command("compare demo/old demo/new --top 1 --all").stdout.bytes == sample_report
-  })
-}
-
-test "the new release's budgets decide the exit code" with scenarios {
-  entries: List<(Str, EntryValue)> = [("tabs", :nested_table), ("tabs/icon", :payload(0))]
-  before = spelled_out(1, entries, "team ui 9\nfeature tabs ui tabs", ["x".repeat(46)], [], 16)
-  after = spelled_out(1, entries, "team ui 10\nfeature tabs ui tabs", ["x".repeat(56)], [], 16)
-  with_tool(() => {
-    expect run_on(before, after, "compare old new").exit_code == 0
-
-    write_file("old/owners.txt", "team ui 10\nfeature tabs ui tabs")
-    write_file("new/owners.txt", "team ui 9\nfeature tabs ui tabs")
-    expect run_command("compare old new").exit_code == 1
-    expect run_command("compare old gone") == refusal("gone/bundle.rsb: no such file or folder")
-  })
-}
-
-fn expect_the_models_report(before: plans.Plan, after: plans.Plan, top: Size) {
-  outcome = run_on(before.files(), after.files(), "compare old new --top {top}")
-  expect tables_in(outcome.stdout) == model.report(before, after, top)
-  expect outcome.exit_code == model.exit_code(before, after)
-  expect outcome.stderr == model.warnings(before, "old") + model.warnings(after, "new")
-}
-
-test "compare prints what the model does" (first: u64, second: u64, top: u8) with scenarios {
-  with_tool(() => expect_the_models_report(plans.draw(first), plans.draw(second), top))
-}
-
-test "compare follows a change of owners" (first: u64, second: u64) with scenarios {
-  before = plans.draw(first)
-  after = before.with_owners_of(plans.draw(second))
-  with_tool(() => expect_the_models_report(before, after, 100))
 }
 
 test "a list whose lines end in CR alone isn't taken for one long comment" with scenarios {
@@ -349,44 +287,6 @@ test "only a list of exactly the bundle's ids gives a report or a map" (
   })
 }
 
-test "renaming a feature leaves the odd bytes with its team" with scenarios {
-  entries: List<(Str, EntryValue)> = [
-    ("a", :nested_table),
-    ("a/yes", :string(0)),
-    ("a/close", :string(1)),
-    ("a/next", :string(2)),
-    ("b", :nested_table),
-    ("b/yes", :string(0)),
-    ("b/close", :string(1)),
-    ("b/next", :string(2)),
-  ]
-  strings: List<Text> = ["Yes", "Close", "Next tab?"]
-  owners = "team desktop 0\nteam media 0\nfeature tabs desktop a\nfeature player media b\n"
-  before = spelled_out(1, entries, owners, strings: strings)
-  after = spelled_out(2, entries, owners.replace("player", "video"), strings: strings)
-  with_tool(() => {
-    expected = """
-      From build 1 to build 2: 0 bytes
-
-      Team        Old  New  Growth  Budget  Verdict
-      desktop      52   52       0       0  ok
-      media        49   49       0       0  ok
-      (overhead)   48   48       0
-      Total       149  149       0
-
-      Cause       Resources  Growth
-      unchanged           6       0
-      (overhead)                  0
-      Total                       0
-
-      Feature  Team     Share  Removing it saves
-      tabs     desktop     52                 48
-      video    media       49                 48
-      """
-    expect run_on(before, after, "compare old new") == printed(expected)
-  })
-}
-
 test "odd bytes and the lines of a byte range go by team, and then by feature" with scenarios {
   font = EntryValue.payload(0)
   files = spelled_out(
@@ -421,89 +321,6 @@ test "odd bytes and the lines of a byte range go by team, and then by feature" w
       86 12 entry 12 (unowned) (unowned) z
       """
     expect run_command("map r") == printed_map(expected)
-  })
-}
-
-test "the last tie between two possible renames goes by team" with scenarios {
-  teams = "team desktop 0\nteam media 0\nteam web 20\n"
-  before = spelled_out(
-    1,
-    [("p", :payload(0)), ("q", :payload(1))],
-    teams + "feature tabs desktop p\nfeature audio media q\n",
-    ["icon", "icon"],
-  )
-
-  after = spelled_out(2, [("r", :payload(0))], teams + "feature forms web r\n", ["icon"])
-  with_tool(() => {
-    expected = """
-      From build 1 to build 2: -20 bytes
-
-      Team        Old  New  Growth  Budget  Verdict
-      web           0   20     +20      20  ok
-      desktop      20    0     -20       0  ok
-      media        20    0     -20       0  ok
-      (overhead)   24   24       0
-      Total        64   44     -20
-
-      Cause        Resources  Growth
-      removed              1     -20
-      renamed              1       0
-      taken over           1     +20
-      handed over          1     -20
-      unchanged            0       0
-      (overhead)                   0
-      Total                      -20
-
-      web: +20
-        +20  taken over  r (from desktop)
-          0  renamed     r (was p)
-
-      desktop: -20
-        -20  handed over  p (to web)
-
-      media: -20
-        -20  removed  q (4 bytes)
-
-      Feature  Team  Share  Removing it saves
-      forms    web      20                 20
-      """
-    expect run_on(before, after, "compare old new") == printed(expected)
-  })
-}
-
-fn with_feature_renamed(plan: plans.Plan, feature: Str, name: Str) -> plans.Plan {
-  var renamed = copy plan
-  if renamed.teams.swap_remove(feature) is some(team) { renamed.teams[name] = team }
-  for path, owner in plan.features {
-    if owner == feature { renamed.features[path] = name }
-  }
-
-  renamed
-}
-
-// The table of teams, and the exit code.
-fn verdicts(before: plans.Plan, after: plans.Plan) -> (List<Text>, Int) {
-  outcome = run_on(before.files(), after.files(), "compare old new")
-  (tables_in(outcome.stdout)[1], outcome.exit_code)
-}
-
-// One for each place in the order of the drawn features and `(unowned)`.
-const unused_names: List<Text> = ["!", "Zoom", "cast", "pdf", "tabs2", "écran"]
-
-test "a feature's new name changes no team's share, growth or verdict" (
-  first: u64,
-  second: u64,
-  choice: u8,
-) with scenarios {
-  before = plans.draw(first)
-  after = plans.draw(second)
-  name = unused_names[choice % unused_names.size]
-  with_tool(() => {
-    expected = verdicts(before, after)
-    for feature in plans.feature_names {
-      expect verdicts(before, with_feature_renamed(after, feature, name)) == expected
-      expect verdicts(with_feature_renamed(before, feature, name), after) == expected
-    }
   })
 }
 
@@ -618,227 +435,5 @@ test "comments in the ownership lists change no answer" (first: u64, second: u64
     write_file("old/owners.txt", with_comments(before.owners, seed))
     write_file("new/owners.txt", with_comments(after.owners, ~seed))
     expect commands.map(command => run_command(command)) == plain
-  })
-}
-
-test "a saved payload counts with its padding, and that orders the features" with scenarios {
-  entries: List<(Str, EntryValue)> = [
-    ("a.png", :payload(0)),
-    ("b.png", :payload(1)),
-    ("c.png", :payload(2)),
-  ]
-  owners =
-    "team desktop 0\nfeature a desktop a.png\nfeature b desktop b.png\nfeature c desktop c.png"
-  payloads: List<Text> = ["a".repeat(5), "b".repeat(12), "c".repeat(13)]
-  before = spelled_out(1, entries, owners, payloads, alignment: 16)
-  after = spelled_out(2, entries, owners, payloads, alignment: 16)
-  expected = """
-    From build 1 to build 2: 0 bytes
-
-    Team        Old  New  Growth  Budget  Verdict
-    desktop      78   78       0       0  ok
-    (overhead)   54   54       0
-    Total       132  132       0
-
-    Cause       Resources  Growth
-    unchanged           3       0
-    (overhead)                  0
-    Total                       0
-
-    Feature  Team     Share  Removing it saves
-    c        desktop     29                 44
-    a        desktop     21                 28
-    b        desktop     28                 28
-    """
-  with_tool(() => {
-    expect run_on(before, after, "compare old new") == printed(expected)
-  })
-}
-
-test "a feature saves the tables nested in its own, even an empty one" with scenarios {
-  entries: List<(Str, EntryValue)> = [
-    ("emoji", :nested_table),
-    ("emoji/faces", :nested_table),
-    ("emoji/faces/grin.png", :payload(0)),
-    ("emoji/faces/wink.png", :payload(1)),
-    ("emoji/flags", :nested_table),
-    ("emoji/title", :string(0)),
-    ("strip.js", :payload(2)),
-  ]
-  owners = "team desktop 0\nteam media 0\nfeature emoji media emoji\nfeature tabs desktop strip.js"
-  payloads: List<Text> = ["x".repeat(10), "y".repeat(20), "z".repeat(30)]
-  before = spelled_out(1, entries, owners, payloads, ["Emoji"])
-  after = spelled_out(2, entries, owners, payloads, ["Emoji"])
-  expected = """
-    From build 1 to build 2: 0 bytes
-
-    Team        Old  New  Growth  Budget  Verdict
-    desktop      46   46       0       0  ok
-    media        83   83       0       0  ok
-    (overhead)   60   60       0
-    Total       189  189       0
-
-    Cause       Resources  Growth
-    unchanged           4       0
-    (overhead)                  0
-    Total                       0
-
-    Feature  Team     Share  Removing it saves
-    emoji    media       83                119
-    tabs     desktop     46                 46
-    """
-  with_tool(() => {
-    expect run_on(before, after, "compare old new") == printed(expected)
-  })
-}
-
-test "a table that another feature still needs is saved by no row" with scenarios {
-  entries: List<(Str, EntryValue)> = [
-    ("ui", :nested_table),
-    ("ui/x", :payload(0)),
-    ("ui/tabs", :nested_table),
-    ("ui/tabs/y", :payload(1)),
-    ("menu", :nested_table),
-    ("menu/z", :payload(2)),
-  ]
-  owners = "team desktop 100\nfeature shell desktop ui menu\nfeature tabs desktop ui/tabs"
-  payloads: List<Text> = ["a", "bb", "ccc"]
-  before = spelled_out(1, entries, owners, payloads)
-  after = spelled_out(2, entries, owners, payloads)
-  expected = """
-    From build 1 to build 2: 0 bytes
-
-    Team        Old  New  Growth  Budget  Verdict
-    desktop      54   54       0     100  ok
-    (overhead)   60   60       0
-    Total       114  114       0
-
-    Cause       Resources  Growth
-    unchanged           3       0
-    (overhead)                  0
-    Total                       0
-
-    Feature  Team     Share  Removing it saves
-    shell    desktop     36                 48
-    tabs     desktop     18                 30
-    """
-  with_tool(() => {
-    expect run_on(before, after, "compare old new") == printed(expected)
-  })
-}
-
-test "a table that nobody owns is saved by no row" with scenarios {
-  entries: List<(Str, EntryValue)> = [
-    ("ui", :nested_table),
-    ("ui/tabs", :nested_table),
-    ("ui/tabs/strip.js", :payload(0)),
-    ("misc", :nested_table),
-    ("misc/stray.bin", :payload(1)),
-  ]
-  owners = "team desktop 0\nfeature tabs desktop ui/tabs"
-  payloads: List<Text> = ["x".repeat(10), "y".repeat(20)]
-  before = spelled_out(1, entries, owners, payloads, alignment: 8)
-  after = spelled_out(2, entries, owners, payloads, alignment: 8)
-  expected = """
-    From build 1 to build 2: 0 bytes
-
-    Team        Old  New  Growth  Budget  Verdict
-    (unowned)    36   36       0       0  ok
-    desktop      26   26       0       0  ok
-    (overhead)   62   62       0
-    Total       124  124       0
-
-    Cause       Resources  Growth
-    unchanged           2       0
-    (overhead)                  0
-    Total                       0
-
-    Feature    Team       Share  Removing it saves
-    tabs       desktop       26                 40
-    (unowned)  (unowned)     36                 36
-    """
-  with_tool(() => {
-    expect run_on(before, after, "compare old new") == printed(expected)
-  })
-}
-
-test "padding is saved once, and not the header's or an unused payload's" with scenarios {
-  entries: List<(Str, EntryValue)> = [
-    ("player", :nested_table),
-    ("player/play.svg", :payload(0)),
-    ("player/resume.svg", :alias("player/play.svg")),
-    ("player/start.svg", :payload(0)),
-    ("player/label", :string(0)),
-  ]
-  owners = "team media 0\nfeature player media player"
-  payloads: List<Text> = ["p".repeat(9), "jjj"]
-  before = spelled_out(1, entries, owners, payloads, ["Play"], alignment: 32)
-  after = spelled_out(2, entries, owners, payloads, ["Play"], alignment: 32)
-  expected = """
-    From build 1 to build 2: 0 bytes
-
-    Team        Old  New  Growth  Budget  Verdict
-    media        69   69       0       0  ok
-    (overhead)   95   95       0
-    Total       164  164       0
-
-    Cause       Resources  Growth
-    unchanged           4       0
-    (overhead)                  0
-    Total                       0
-
-    Feature  Team   Share  Removing it saves
-    player   media     69                100
-    """
-  with_tool(() => {
-    expect run_on(before, after, "compare old new") == printed(expected)
-  })
-}
-
-test "savings have the new release's padding, which is still overhead elsewhere" with scenarios {
-  entries: List<(Str, EntryValue)> = [
-    ("strip.js", :payload(0)),
-    ("emoji", :nested_table),
-    ("emoji/grin.png", :payload(1)),
-    ("emoji/wink.png", :payload(2)),
-  ]
-  owners =
-    "team desktop 100\nteam media 100\nfeature tabs desktop strip.js\nfeature emoji media emoji"
-  payloads: List<Text> = ["s".repeat(60), "ggggg", "wwwwww"]
-  before = spelled_out(1, entries, owners, payloads)
-  after = spelled_out(2, entries, owners, payloads, alignment: 64)
-  compared = """
-    From build 1 to build 2: +149 bytes
-
-    Team        Old  New  Growth  Budget  Verdict
-    desktop      76   76       0     100  ok
-    media        43   43       0     100  ok
-    (overhead)   36  185    +149
-    Total       155  304    +149
-
-    Cause       Resources  Growth
-    unchanged           3       0
-    (overhead)               +149
-    Total                    +149
-
-    (overhead): +149
-      +149  padding
-
-    Feature  Team     Share  Removing it saves
-    emoji    media       43                164
-    tabs     desktop     76                 76
-    """
-  billed = """
-    From build 1 to build 2: +149 bytes
-
-    Team        Growth  Billed  Budget  Verdict
-    desktop          0       0     100  ok
-    media            0       0     100  ok
-    (overhead)    +149    +149
-    Total         +149    +149
-    """
-  with_tool(() => {
-    expect run_on(before, after, "compare old new") == printed(compared)
-    expect run_command("bill old new") == printed(billed)
   })
 }

@@ -1,9 +1,11 @@
+import server/scenarios { run_command }
 import ./bundle { Content }
 import ./fixtures { draft_of, files_of, payload, spelled_out }
 import ./model
 import ./packer { Body }
 import ./plans { EntryValue, Plan }
 import ./release { Files, Release }
+import ./scenes { printed, run_on, with_tool }
 
 fn savings_in(files: Files) -> Text {
   Release.new(files).savings.map((feature, bytes) => "{feature} {bytes}").sorted().join(", ")
@@ -120,4 +122,228 @@ test "the bundle without a feature is smaller by its savings, and the others los
     expect (whole.savings.get(feature) else 0) == whole.ledger.size - rest.ledger.size
     expect others_resources(rest, feature) == others_resources(whole, feature)
   }
+}
+
+// The rest run the command.
+
+test "a saved payload counts with its padding, and that orders the features" with scenarios {
+  entries: List<(Str, EntryValue)> = [
+    ("a.png", :payload(0)),
+    ("b.png", :payload(1)),
+    ("c.png", :payload(2)),
+  ]
+  owners =
+    "team desktop 0\nfeature a desktop a.png\nfeature b desktop b.png\nfeature c desktop c.png"
+  payloads: List<Text> = ["a".repeat(5), "b".repeat(12), "c".repeat(13)]
+  before = spelled_out(1, entries, owners, payloads, alignment: 16)
+  after = spelled_out(2, entries, owners, payloads, alignment: 16)
+  expected = """
+    From build 1 to build 2: 0 bytes
+
+    Team        Old  New  Growth  Budget  Verdict
+    desktop      78   78       0       0  ok
+    (overhead)   54   54       0
+    Total       132  132       0
+
+    Cause       Resources  Growth
+    unchanged           3       0
+    (overhead)                  0
+    Total                       0
+
+    Feature  Team     Share  Removing it saves
+    c        desktop     29                 44
+    a        desktop     21                 28
+    b        desktop     28                 28
+    """
+  with_tool(() => {
+    expect run_on(before, after, "compare old new") == printed(expected)
+  })
+}
+
+test "a feature saves the tables nested in its own, even an empty one" with scenarios {
+  entries: List<(Str, EntryValue)> = [
+    ("emoji", :nested_table),
+    ("emoji/faces", :nested_table),
+    ("emoji/faces/grin.png", :payload(0)),
+    ("emoji/faces/wink.png", :payload(1)),
+    ("emoji/flags", :nested_table),
+    ("emoji/title", :string(0)),
+    ("strip.js", :payload(2)),
+  ]
+  owners = "team desktop 0\nteam media 0\nfeature emoji media emoji\nfeature tabs desktop strip.js"
+  payloads: List<Text> = ["x".repeat(10), "y".repeat(20), "z".repeat(30)]
+  before = spelled_out(1, entries, owners, payloads, ["Emoji"])
+  after = spelled_out(2, entries, owners, payloads, ["Emoji"])
+  expected = """
+    From build 1 to build 2: 0 bytes
+
+    Team        Old  New  Growth  Budget  Verdict
+    desktop      46   46       0       0  ok
+    media        83   83       0       0  ok
+    (overhead)   60   60       0
+    Total       189  189       0
+
+    Cause       Resources  Growth
+    unchanged           4       0
+    (overhead)                  0
+    Total                       0
+
+    Feature  Team     Share  Removing it saves
+    emoji    media       83                119
+    tabs     desktop     46                 46
+    """
+  with_tool(() => {
+    expect run_on(before, after, "compare old new") == printed(expected)
+  })
+}
+
+test "a table that another feature still needs is saved by no row" with scenarios {
+  entries: List<(Str, EntryValue)> = [
+    ("ui", :nested_table),
+    ("ui/x", :payload(0)),
+    ("ui/tabs", :nested_table),
+    ("ui/tabs/y", :payload(1)),
+    ("menu", :nested_table),
+    ("menu/z", :payload(2)),
+  ]
+  owners = "team desktop 100\nfeature shell desktop ui menu\nfeature tabs desktop ui/tabs"
+  payloads: List<Text> = ["a", "bb", "ccc"]
+  before = spelled_out(1, entries, owners, payloads)
+  after = spelled_out(2, entries, owners, payloads)
+  expected = """
+    From build 1 to build 2: 0 bytes
+
+    Team        Old  New  Growth  Budget  Verdict
+    desktop      54   54       0     100  ok
+    (overhead)   60   60       0
+    Total       114  114       0
+
+    Cause       Resources  Growth
+    unchanged           3       0
+    (overhead)                  0
+    Total                       0
+
+    Feature  Team     Share  Removing it saves
+    shell    desktop     36                 48
+    tabs     desktop     18                 30
+    """
+  with_tool(() => {
+    expect run_on(before, after, "compare old new") == printed(expected)
+  })
+}
+
+test "a table that nobody owns is saved by no row" with scenarios {
+  entries: List<(Str, EntryValue)> = [
+    ("ui", :nested_table),
+    ("ui/tabs", :nested_table),
+    ("ui/tabs/strip.js", :payload(0)),
+    ("misc", :nested_table),
+    ("misc/stray.bin", :payload(1)),
+  ]
+  owners = "team desktop 0\nfeature tabs desktop ui/tabs"
+  payloads: List<Text> = ["x".repeat(10), "y".repeat(20)]
+  before = spelled_out(1, entries, owners, payloads, alignment: 8)
+  after = spelled_out(2, entries, owners, payloads, alignment: 8)
+  expected = """
+    From build 1 to build 2: 0 bytes
+
+    Team        Old  New  Growth  Budget  Verdict
+    (unowned)    36   36       0       0  ok
+    desktop      26   26       0       0  ok
+    (overhead)   62   62       0
+    Total       124  124       0
+
+    Cause       Resources  Growth
+    unchanged           2       0
+    (overhead)                  0
+    Total                       0
+
+    Feature    Team       Share  Removing it saves
+    tabs       desktop       26                 40
+    (unowned)  (unowned)     36                 36
+    """
+  with_tool(() => {
+    expect run_on(before, after, "compare old new") == printed(expected)
+  })
+}
+
+test "padding is saved once, and not the header's or an unused payload's" with scenarios {
+  entries: List<(Str, EntryValue)> = [
+    ("player", :nested_table),
+    ("player/play.svg", :payload(0)),
+    ("player/resume.svg", :alias("player/play.svg")),
+    ("player/start.svg", :payload(0)),
+    ("player/label", :string(0)),
+  ]
+  owners = "team media 0\nfeature player media player"
+  payloads: List<Text> = ["p".repeat(9), "jjj"]
+  before = spelled_out(1, entries, owners, payloads, ["Play"], alignment: 32)
+  after = spelled_out(2, entries, owners, payloads, ["Play"], alignment: 32)
+  expected = """
+    From build 1 to build 2: 0 bytes
+
+    Team        Old  New  Growth  Budget  Verdict
+    media        69   69       0       0  ok
+    (overhead)   95   95       0
+    Total       164  164       0
+
+    Cause       Resources  Growth
+    unchanged           4       0
+    (overhead)                  0
+    Total                       0
+
+    Feature  Team   Share  Removing it saves
+    player   media     69                100
+    """
+  with_tool(() => {
+    expect run_on(before, after, "compare old new") == printed(expected)
+  })
+}
+
+test "savings have the new release's padding, which is still overhead elsewhere" with scenarios {
+  entries: List<(Str, EntryValue)> = [
+    ("strip.js", :payload(0)),
+    ("emoji", :nested_table),
+    ("emoji/grin.png", :payload(1)),
+    ("emoji/wink.png", :payload(2)),
+  ]
+  owners =
+    "team desktop 100\nteam media 100\nfeature tabs desktop strip.js\nfeature emoji media emoji"
+  payloads: List<Text> = ["s".repeat(60), "ggggg", "wwwwww"]
+  before = spelled_out(1, entries, owners, payloads)
+  after = spelled_out(2, entries, owners, payloads, alignment: 64)
+  compared = """
+    From build 1 to build 2: +149 bytes
+
+    Team        Old  New  Growth  Budget  Verdict
+    desktop      76   76       0     100  ok
+    media        43   43       0     100  ok
+    (overhead)   36  185    +149
+    Total       155  304    +149
+
+    Cause       Resources  Growth
+    unchanged           3       0
+    (overhead)               +149
+    Total                    +149
+
+    (overhead): +149
+      +149  padding
+
+    Feature  Team     Share  Removing it saves
+    emoji    media       43                164
+    tabs     desktop     76                 76
+    """
+  billed = """
+    From build 1 to build 2: +149 bytes
+
+    Team        Growth  Billed  Budget  Verdict
+    desktop          0       0     100  ok
+    media            0       0     100  ok
+    (overhead)    +149    +149
+    Total         +149    +149
+    """
+  with_tool(() => {
+    expect run_on(before, after, "compare old new") == printed(compared)
+    expect run_command("bill old new") == printed(billed)
+  })
 }
