@@ -1,7 +1,8 @@
 import server/scenarios { CommandResult, run_command, write_file }
+import ./draft_model { Item, draft_from, model_team_share }
 import ./fixtures { Pair, pair_of, payload, spelled_out }
 import ./model
-import ./packer { Body }
+import ./packer { Body, Draft }
 import ./plans { EntryValue }
 import ./scenes { printed, refusal, run_on, tables_in, with_tool }
 
@@ -53,7 +54,7 @@ test "a font that moves within a team isn't taken over from someone who dropped 
 }
 
 test "renaming a feature that shares 5,000 odd-sized strings doesn't grow another team" {
-  var draft = packer.Draft { build: 1 }
+  var draft = Draft { build: 1 }
   for number in 0..5000 {
     for folder in ["a", "b"] {
       draft.resources["{folder}/{number}"] = :string(number.zero_pad(5))
@@ -64,6 +65,43 @@ test "renaming a feature that shares 5,000 odd-sized strings doesn't grow anothe
   compared = Pair.new(draft, draft, owner_list, owner_list.replace("player", "video")).compare()
   expect compared.teams["desktop"].growth() == 0 and compared.teams["media"].growth() == 0
   expect compared.is_within_budgets()
+}
+
+test "each team's shares and budget are the model's" (first: List<Item>, second: List<Item>) {
+  before = draft_from(first, 1)
+  after = draft_from(second, 2)
+  for name, team in Pair.new(before, after).compare().teams {
+    expect team.before == model_team_share(before, name)
+    expect team.after == model_team_share(after, name)
+    expect team.budget == if name == "desktop" { 100 } else { 0 }
+  }
+}
+
+test "new ids change nothing" (items: List<Item>, first_build: u32, second_build: u32) {
+  compared = Pair.new(draft_from(items, first_build), draft_from(items, second_build)).compare()
+  expect compared.teams.all((_, team) => team.changes.is_empty() and team.growth() == 0)
+}
+
+// This reverses the order of a and b.
+fn renamed(path: Str) -> Text { path.replace("/a", "/z").replace("/b", "/y") }
+
+test "renaming everything adds nothing, and no team grows" (items: List<Item>) {
+  before = draft_from(items, 1)
+  var after = Draft { build: 2 }
+  for path, body in before.resources {
+    after.resources[renamed(path)] = if body is :alias(target) {
+      :alias(renamed(target))
+    } else {
+      body
+    }
+  }
+
+  for _, team in Pair.new(before, after).compare().teams {
+    expect team.growth() == 0
+
+    // A feature's odd bytes may move between its own resources.
+    expect team.changes.all(change => change.cause is :renamed | :sharing)
+  }
 }
 
 // The rest run the command. First, on the sample.

@@ -5,7 +5,7 @@
 // - A test that runs the command uses `spelled_out`, since what's printed depends on the layout. So
 //   does one that needs what the packer never writes, such as a content that's stored twice.
 //
-// For generated releases, see plans.tests and release.tests.
+// For generated releases, see plans.tests and draft_model.tests.
 import ./billing { Bill }
 import ./comparison { Comparison }
 import ./ledger { Ledger }

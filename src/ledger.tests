@@ -1,3 +1,4 @@
+import ./draft_model { Feature, Item, draft_from, model_share }
 import ./fixtures { draft_of, ledger_of, payload }
 
 expect split(11, 3) == [4, 4, 3]
@@ -33,6 +34,15 @@ test "an alias pays for its own entry, and shares its target's entry and content
 test "a resource that nobody owns still pays its share" {
   ledger = ledger_of(draft_of([("stray", payload(100)), ("tabs/icon", payload(100))]))
   expect shares(ledger) == "stray 62, tabs/icon 62"
+}
+
+test "each feature's share is the model's" (items: List<Item>, build: u32) {
+  draft = draft_from(items, build)
+  accounts = ledger_of(draft).accounts
+  for feature in Feature.all {
+    own = accounts.filter(account => account.owner.feature == feature.label)
+    expect own.sum(account => account.share) == model_share(draft, feature)
+  }
 }
 
 fn copy_costs(ledger: Ledger, free: [Size] = []) -> CopyCosts {

@@ -1,6 +1,9 @@
 // A slow model of the accounting, written from README.md and NOTES.md. It works on plans, and calls
-// none of the code that it checks.
+// none of the code that it checks. draft_model.tests has a second, smaller model of just the
+// shares.
 import ./plans { Plan, last_name, parent_of }
+
+// The model of one release, and of `map`.
 
 // A run of bytes, and the paths of the resources that read it.
 data Stretch { kind: Text, size: Int, readers: List<Text> = [] }
@@ -105,6 +108,8 @@ pub fn warnings(plan: Plan, folder: Str) -> Text {
     .map(path => "accountant: {folder}/owners.txt: warning: {path} isn't in the bundle\n")
     .join("")
 }
+
+// The model of `compare`.
 
 // A resource, and what it pays in all.
 data Holding { path: Text, feature: Text, team: Text, content: Text, users: Int, share: Int }
@@ -384,20 +389,9 @@ pub fn report(before: Plan, after: Plan, top: Size) -> List<List<Text>> {
   tables
 }
 
-test "the first hundred pairs of seeds have each cause, and each verdict" {
-  var seen = Set<Text>(), exit_codes = Set<u8>()
-  for seed in 0..100 {
-    before = plans.draw(u64(seed))
-    after = plans.draw(u64(seed + 1))
-    _ = exit_codes.add(exit_code(before, after))
-    for history in histories(before, after) { seen.extend(history.map(event => copy event.cause)) }
-  }
+// The model of `bill`.
 
-  expect seen == Set.of(causes) and exit_codes.size == 2
-}
-
-// The rest is the model of `bill`. A copy is known by its position among the stretches, where it
-// comes before its readers' entries.
+// A copy is known by its position among the stretches, where it comes before its readers' entries.
 fn copy_of(stretches: [Stretch], path: Str) -> Size {
   stretches.find_where(stretch => stretch.readers.has(path)) else panic("a resource has a content")
 }
@@ -521,6 +515,20 @@ pub fn bill(before: Plan, after: Plan, top: Size, overhead_budget: Int?) -> List
   headline = "From build {before.build} to build {after.build}: {signed(growth)} bytes"
   tables: List<List<Text>> = [[headline], lines]
   tables + sections
+}
+
+// These check that the generated releases reach each part of the model.
+
+test "the first hundred pairs of seeds have each cause, and each verdict" {
+  var seen = Set<Text>(), exit_codes = Set<u8>()
+  for seed in 0..100 {
+    before = plans.draw(u64(seed))
+    after = plans.draw(u64(seed + 1))
+    _ = exit_codes.add(exit_code(before, after))
+    for history in histories(before, after) { seen.extend(history.map(event => copy event.cause)) }
+  }
+
+  expect seen == Set.of(causes) and exit_codes.size == 2
 }
 
 test "the first hundred pairs of seeds have bills with each cause, and splits and merges" {

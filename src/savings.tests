@@ -1,5 +1,6 @@
 import server/scenarios { run_command }
 import ./bundle { Content }
+import ./draft_model { Feature, Item, draft_from, is_in }
 import ./fixtures { draft_of, files_of, payload, spelled_out }
 import ./model
 import ./packer { Body }
@@ -56,6 +57,27 @@ test "200 small pictures in 11 tables save all that the bundle shrinks by" {
   whole = files_of(draft)
   expect whole.bundle.size - without.bundle.size == 53_732
   expect Release.new(whole).savings["video"] == 53_732
+}
+
+test "really removing a feature frees just what was promised" (items: List<Item>, gone: Feature) {
+  whole = draft_from(items, 1)
+
+  // An entry has to stay for as long as another feature's alias points at it.
+  var rest = copy whole
+  rest.resources.retain((path, _) => {
+    not is_in(gone, path)
+      or whole.resources.any((other, body) => not is_in(gone, other) and body == :alias(path))
+  })
+
+  before = Release.new(files_of(whole))
+  after = Release.new(files_of(rest)).ledger
+  promised = before.savings.get(gone.label) else 0
+  shrinkage = before.ledger.size - after.size
+  tables = before.ledger.overhead_of(:table_entry) - after.overhead_of(:table_entry)
+
+  // Nobody owns the stray resources' tables, so they weren't promised.
+  expect promised == shrinkage - if gone == :stray { tables } else { 0 }
+  expect promised <= shrinkage
 }
 
 // Drops the payload or string at each position that `was_read` has and `is_read` doesn't. Returns
