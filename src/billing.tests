@@ -1,6 +1,6 @@
 import random
 import server/scenarios { run_command }
-import ./fixtures { pair_of, payload, spelled_out, two_teams }
+import ./fixtures { pair_of, payload, small_update, spelled_out, two_teams }
 import ./model
 import ./plans { EntryValue }
 import ./release { Files }
@@ -108,6 +108,28 @@ test "the sample's bill is the same whatever its ids" with scenarios {
     _ = run_command("sample other --seed 5")
     expect run_command("bill other/old other/new").stdout.cut('\n').1
       == (expected + "\n").cut('\n').1
+  })
+}
+
+test "--top 0 leaves one line for all of a team's changes" with scenarios {
+  (before, after) = small_update()
+  expected = """
+    From build 1 to build 2: +44 bytes
+
+    Team        Growth  Billed  Budget  Verdict
+    desktop       +187     +32     100  ok
+    media         -166      -8     100  ok
+    (overhead)     +23     +20
+    Total          +44     +44
+
+    desktop: +32
+      +32  other  2 changes that --all would list
+
+    media: -8
+      -8  other  2 changes that --all would list
+    """
+  with_tool(() => {
+    expect run_on(before, after, "bill old new --top 0") == printed(expected)
   })
 }
 
@@ -368,6 +390,71 @@ test "when a content gains or loses a copy, the last path is billed or credited"
     """
   with_tool(() => {
     expect run_on(before, after, "bill old new") == printed(expected)
+  })
+}
+
+// Payloads that nothing uses.
+
+// Its first payload is unused, unless one of `more_videos` points at it.
+fn release_with_leftover(build: u32, more_videos: [(Str, EntryValue)] = []) -> Files {
+  entries: List<(Str, EntryValue)> = [
+    ("tabs", :nested_table),
+    ("tabs/b", :payload(2)),
+    ("video", :nested_table),
+    ("video/v", :payload(1)),
+  ]
+  spelled_out(build, entries + more_videos, two_teams, ["a".repeat(300), "v", "b".repeat(300)])
+}
+
+test "without --overhead, a build that leaves an unused payload in passes" with scenarios {
+  before = spelled_out(
+    1,
+    [
+      ("tabs", :nested_table),
+      ("tabs/a", :payload(0)),
+      ("video", :nested_table),
+      ("video/v", :payload(1)),
+    ],
+    two_teams,
+    ["a".repeat(300), "v"],
+  )
+
+  expected = """
+    From build 1 to build 2: +304 bytes
+
+    Team        Growth  Billed  Budget  Verdict
+    desktop          0       0     100  ok
+    media            0       0     100  ok
+    (overhead)    +304    +304
+    Total         +304    +304
+
+    desktop: 0
+      -316  removed  tabs/a
+      +316  added    tabs/b
+    """
+  with_tool(() => {
+    expect run_on(before, release_with_leftover(2), "bill old new") == printed(expected)
+    expect run_command("bill old new --overhead 100").exit_code == 1
+  })
+}
+
+test "a team that starts to use an unused payload is billed for it" with scenarios {
+  before = release_with_leftover(2)
+  after = release_with_leftover(3, [("video/a", :payload(0))])
+  expected = """
+    From build 2 to build 3: +12 bytes
+
+    Team        Growth  Billed  Budget  Verdict
+    media         +316    +316     100  OVER by 216
+    desktop          0       0     100  ok
+    (overhead)    -304    -304
+    Total          +12     +12
+
+    media: +316
+      +316  added  video/a
+    """
+  with_tool(() => {
+    expect run_on(before, after, "bill old new") == printed(expected, exit_code: 1)
   })
 }
 

@@ -1,6 +1,6 @@
 import server/scenarios { CommandResult, run_command, write_file }
 import ./draft_model { Item, draft_from, model_team_share }
-import ./fixtures { Pair, pair_of, payload, spelled_out }
+import ./fixtures { Pair, pair_of, payload, small_update, spelled_out }
 import ./model
 import ./packer { Body, Draft }
 import ./plans { EntryValue }
@@ -137,7 +137,50 @@ test "the changes that --top leaves out still count" with scenarios {
   })
 }
 
-// Budgets, odd bytes and ties.
+// Then on releases that are written by hand.
+
+test "--top shortens a team's section, and not the overhead's" with scenarios {
+  (before, after) = small_update()
+  expected = """
+    From build 1 to build 2: +44 bytes
+
+    Team        Old  New  Growth  Budget  Verdict
+    desktop     194  381    +187     100  OVER by 87
+    media       190   24    -166     100  ok
+    (overhead)   48   71     +23
+    Total       432  476     +44
+
+    Cause       Resources  Growth
+    added               1     +24
+    removed             1    -170
+    edited              2      +9
+    sharing             1    +158
+    unchanged           0       0
+    (overhead)                +23
+    Total                     +44
+
+    desktop: +187
+      +158  sharing  tabs/font (its share went from 158 to 316, as its users went from 2 to 1 feature)
+       +24  added    tabs/icons/pin (8 bytes)
+        +5  other    1 change that --all would list
+
+    media: -166
+      -170  removed  video/font (300 bytes, shared by 2 features)
+        +4  edited   video/title (was 4 bytes; now 8 bytes)
+
+    (overhead): +23
+       +3  padding
+      +12  tables
+       +8  unused strings
+
+    Feature  Team     Share  Removing it saves
+    tabs     desktop    381                408
+    video    media       24                 36
+    """
+  with_tool(() => {
+    expect run_on(before, after, "compare old new --top 2") == printed(expected, exit_code: 1)
+  })
+}
 
 test "the new release's budgets decide the exit code" with scenarios {
   entries: List<(Str, EntryValue)> = [("tabs", :nested_table), ("tabs/icon", :payload(0))]

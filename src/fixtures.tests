@@ -112,3 +112,43 @@ pub fn small_release() -> Files {
     alignment: 16,
   )
 }
+
+// Media stops sharing a font, an icon is added, and a script and a string are edited. The old
+// string is left in the bundle.
+pub fn small_update() -> (Files, Files) {
+  font = "f".repeat(300)
+  before = spelled_out(
+    1,
+    [
+      ("tabs", :nested_table),
+      ("tabs/font", :payload(0)),
+      ("tabs/strip.js", :payload(1)),
+      ("video", :nested_table),
+      ("video/font", :alias("tabs/font")),
+      ("video/title", :string(0)),
+    ],
+    two_teams,
+    [font, "s".repeat(20)],
+    ["Play"],
+    alignment: 4,
+  )
+
+  after = spelled_out(
+    2,
+    [
+      ("tabs", :nested_table),
+      ("tabs/font", :payload(0)),
+      ("tabs/strip.js", :payload(1)),
+      ("tabs/icons", :nested_table),
+      ("tabs/icons/pin", :payload(2)),
+      ("video", :nested_table),
+      ("video/title", :string(1)),
+    ],
+    two_teams,
+    [font, "t".repeat(25), "i".repeat(8)],
+    ["Play", "Play all"],
+    alignment: 4,
+  )
+
+  (before, after)
+}

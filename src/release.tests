@@ -131,6 +131,31 @@ test "an extra id doesn't hide another fault, even in the other release" with sc
   })
 }
 
+test "an extra id in the old release waits for the new one's faults and warnings" with scenarios {
+  entries: List<(Str, EntryValue)> = [
+    ("tabs", :nested_table),
+    ("tabs/a", :payload(0)),
+    ("video", :nested_table),
+    ("video/v", :payload(1)),
+  ]
+  owners = two_teams + " typo"
+  first = spelled_out(1, entries, owners, ["t", "v"])
+  before = Files { ..first, names: first.names + "90 gone\n" }
+  after = spelled_out(2, entries, owners, ["t", "v"])
+  cut_short = Files { ..after, bundle: after.bundle[..after.bundle.size - 1] }
+  also_extra = Files { ..after, names: after.names + "40 stop\n" }
+  extra_id = refusal("old/names.txt: id 90 isn't in the bundle")
+  warning = "accountant: new/owners.txt: warning: typo isn't in the bundle\n"
+  command = each("compare old new", "bill old new")
+  with_tool(() => {
+    expect run_on(before, cut_short, command)
+      == refusal("new/bundle.rsb: byte 70: the file ends too soon")
+    expect run_on(before, also_extra, command) == extra_id
+    expect run_on(before, after, command)
+      == CommandResult { ..extra_id, stderr: warning + extra_id.stderr }
+  })
+}
+
 test "a comment, an unused payload or a stale path isn't an extra id" with scenarios {
   with_tool(() => {
     files = release_named_by(7, right_names + "# 40 stop\n", ["abcdef", "zz"])
@@ -212,6 +237,15 @@ test "an empty ownership list doesn't pass the gate" with scenarios {
   after = spelled_out(2, entries, "", ["a", "b".repeat(size)])
   with_tool(() => {
     expect run_on(before, after, "bill old new") == refusal("new/owners.txt: no team is declared")
+  })
+}
+
+test "a team has to be declared above its features" with scenarios {
+  with_tool(() => {
+    owners = "feature tabs desktop tabs\nteam desktop 100\n"
+    write_release("r", Files { ..small_release(), owners })
+    message = "line 1: team desktop hasn't been declared: no team is declared above it"
+    expect run_command("map r") == refusal("r/owners.txt: {message}")
   })
 }
 
