@@ -1,5 +1,5 @@
 // Reads an ownership list: the teams, their budgets, their features and what those own.
-import ./word_lines { BadLine, Label, max_label_bytes }
+import ./word_lines { BadList, Label, max_label_bytes }
 
 pub data Owner { team: Label, feature: Label }
 
@@ -15,9 +15,7 @@ pub type Owners {
 }
   claim not @teams.has(unowned)
 
-// A list with no team would pool everyone's bytes, so that one team's savings hid another's growth.
-pub data NoTeam {}
-pub const no_team_message = "no team is declared"
+const no_team_message = "no team is declared"
 
 pub fn nobody() -> Owner { Owner { team: unowned, feature: unowned } }
 
@@ -32,48 +30,44 @@ pub fn Owners.listed_owner(self, path: Str) -> Owner? {
   Owner { team: @teams[feature], feature }
 }
 
-fn Owners.add_team(edit self, number: Int, team: Str, digits: Str) {
+fn Owners.add_team(edit self, line: Int, team: Str, digits: Str) {
   if @budgets.has(team) {
-    fail BadLine { number, message: "team {team} is declared twice" }
+    fail BadList { line, message: "team {team} is declared twice" }
   }
 
   @budgets[team] = parse_budget(digits)
-    else fail BadLine { number, message: "{digits} isn't a number of bytes" }
+    else fail BadList { line, message: "{digits} isn't a number of bytes" }
 }
 
 fn parse_budget(digits: Str) -> Budget? { Budget.of(try digits.to_int()) }
 
-fn Owners.add_feature(edit self, number: Int, owner: Owner, paths: [Str]) {
+fn Owners.add_feature(edit self, line: Int, owner: Owner, paths: [Str]) {
   proved require owner.feature != unowned
 
   if not @budgets.has(owner.team) {
     reason = if @budgets.is_empty() { ": {no_team_message} above it" } else { "" }
-    fail BadLine { number, message: "team {owner.team} hasn't been declared{reason}" }
+    fail BadList { line, message: "team {owner.team} hasn't been declared{reason}" }
   }
 
   team = @teams.get_or_insert(owner.feature, owner.team)
   if team != owner.team {
-    fail BadLine { number, message: "feature {owner.feature} already belongs to {team}" }
+    fail BadList { line, message: "feature {owner.feature} already belongs to {team}" }
   }
 
   for path in paths {
     if @features.get(path) is some(feature) {
-      fail BadLine { number, message: "{path} already belongs to {feature}" }
+      fail BadList { line, message: "{path} already belongs to {feature}" }
     }
 
     @features[path] = owner.feature
   }
 }
 
-fn parse_name(number: Int, word: Str) -> Label {
-  if word.starts_with("(") {
-    fail BadLine { number, message: "a name can't begin with (" }
-  }
+fn parse_name(line: Int, word: Str) -> Label {
+  if word.starts_with("(") { fail BadList { line, message: "a name can't begin with (" } }
 
-  Label.of(word) else fail BadLine {
-    number,
-    message: "a name is longer than {max_label_bytes.with_noun("byte")}",
-  }
+  Label.of(word)
+    else fail BadList { line, message: "a name is longer than {max_label_bytes.with_noun("byte")}" }
 }
 
 // Any word may begin a comment, which isn't so in a name list.
@@ -85,24 +79,24 @@ pub fn parse(text: Str) -> Owners {
   claim if succeeds { not result.budgets.is_empty() }
 
   var owners = Owners {}
-  word_lines.each_line(text, (number, line) => {
-    words = before_comment(line)
+  word_lines.each_line(text, (line, all_words) => {
+    words = before_comment(all_words)
     match words {
-      ["team", team, budget] => owners.add_team(number, parse_name(number, team), budget)
+      ["team", team, budget] => owners.add_team(line, parse_name(line, team), budget)
       ["feature", feature, team, ..] => {
-        owner = Owner { feature: parse_name(number, feature), team: parse_name(number, team) }
-        owners.add_feature(number, owner, words[3..])
+        owner = Owner { feature: parse_name(line, feature), team: parse_name(line, team) }
+        owners.add_feature(line, owner, words[3..])
       }
       else => {
-        fail BadLine {
-          number,
-          message: "expected `team NAME BUDGET` or `feature NAME TEAM PATH...`",
-        }
+        fail BadList { line, message: "expected `team NAME BUDGET` or `feature NAME TEAM PATH...`" }
       }
     }
   })
 
-  if owners.budgets.is_empty() { fail NoTeam {} }
+  // A list with no team would pool everyone's bytes, so one team's savings could hide another's
+  // growth.
+  if owners.budgets.is_empty() { fail BadList { line: none, message: no_team_message } }
+
   owners
 }
 
@@ -131,5 +125,5 @@ test "a mistake is reported with its line" {
     "feature sync # ui b",
     "feature sync ui b # \u{1b}[2J",
   )
-  expect parse("team ui 5\nteam media 5\nfeature tabs ui a\n{line}") fails BadLine { number: 4, .. }
+  expect parse("team ui 5\nteam media 5\nfeature tabs ui a\n{line}") fails BadList { line: 4, .. }
 }

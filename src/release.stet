@@ -5,7 +5,6 @@ import ./names
 import ./naming { Named }
 import ./owners { Owners }
 import ./savings
-import ./word_lines { BadLine }
 
 pub const bundle_file = "bundle.rsb"
 pub const names_file = "names.txt"
@@ -71,16 +70,11 @@ pub fn Release.new(files: Files) -> Release {
   }
 
   name_list = names.parse(files.names) catch e {
-    fail BadFile { file: names_file, message: "line {e.number}: {e.message}" }
+    fail BadFile { file: names_file, message: e.describe() }
   }
 
   owner_list = owners.parse(files.owners) catch e {
-    message: Text = match e {
-      BadLine(line) => "line {line.number}: {line.message}"
-      owners.NoTeam(_) => owners.no_team_message
-    }
-
-    fail BadFile { file: owners_file, message }
+    fail BadFile { file: owners_file, message: e.describe() }
   }
 
   named = naming.name_resources(packed, name_list, owner_list) catch e {

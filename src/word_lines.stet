@@ -5,8 +5,12 @@
 pub const max_label_bytes = 1024
 pub type Label = Text where it.size <= max_label_bytes
 
-// A mistake in a list. Lines are counted from 1.
-pub data BadLine { number: Int, message: Text }
+// A mistake in a list. Lines are counted from 1, and a mistake of the whole list has no line.
+pub data BadList { line: Int?, message: Text }
+
+pub fn BadList.describe(self) -> Text {
+  if @line is some(number) { "line {number}: {@message}" } else { @message }
+}
 
 // Calls `handle` with the number and the words of each line that isn't blank or a comment.
 pub fn each_line<E>(text: Str, handle: fn(Int, [Str]) fails E) {
@@ -16,7 +20,7 @@ pub fn each_line<E>(text: Str, handle: fn(Int, [Str]) fails E) {
     // The words end up in reports, where they mustn't be able to steer a terminal. Comments are
     // checked too, since another kind of line break would hide the lines that follow one.
     if not is_printable(line) {
-      fail BadLine { number, message: "there's a control character" }
+      fail BadList { line: number, message: "there's a control character" }
     }
 
     words = line.words().list()
@@ -40,7 +44,7 @@ fn numbered_words(text: Str) -> Text {
 }
 
 expect numbered_words("# note\r\n\r\n a\tb \r\nc #d") == "3:a+b 4:c+#d "
-expect numbered_words("a\nb\u{1b}[2J") fails BadLine { number: 2, .. }
+expect numbered_words("a\nb\u{1b}[2J") fails BadList { line: 2, .. }
 
 test "a control character or another kind of line break is refused anywhere in a line" {
   code = each(each(0..=0xa0), 0x2028, 0x2029)
@@ -52,6 +56,6 @@ test "a control character or another kind of line break is refused anywhere in a
   if code is 9 | 0x20..=0x7e | 0xa0 {
     expect numbered_words(text).ends_with("3:last ")
   } else {
-    expect numbered_words(text) fails BadLine { number: 2, .. }
+    expect numbered_words(text) fails BadList { line: 2, .. }
   }
 }
