@@ -6,6 +6,7 @@ import system
 import ./billing
 import ./byte_map
 import ./comparison
+import ./naming
 import ./owners { Budget }
 import ./release { Release }
 import ./report
@@ -41,7 +42,7 @@ CompareOptions is cli.Cli { top as "--top N" }
 SampleOptions is cli.Cli { seed as "--seed N", extra as "--extra N" }
 
 // Each case holds the message for the user.
-type Failure = bad_input(Text) | extra_id(Text) | lost_output(Text)
+type Failure = bad_input(Text) | lost_output(Text)
 
 fn read_files(folder: Path) -> release.Files {
   release.Files {
@@ -51,11 +52,19 @@ fn read_files(folder: Path) -> release.Files {
   }
 }
 
-fn load(folder: cli.File) -> Release {
+// Any other fault is reported before an extra id, even one in the other release. So an extra id is
+// held here, until all of a command's folders have been read.
+type Reading = sound(Release) | extra_id(message: Text)
+
+fn read_folder(folder: cli.File) -> Reading {
   files = read_files(folder.path()) catch e { fail Failure.bad_input("{e.unquoted()}") }
   loaded = Release.new(files) catch e {
-    message = "{folder.text()}/{e.file}: {e.message}"
-    fail if e.is_extra_id { Failure.extra_id(message) } else { Failure.bad_input(message) }
+    match e {
+      release.BadFile(bad) => fail Failure.bad_input("{folder.text()}/{bad.file}: {bad.message}")
+      naming.ExtraId(extra) => {
+        return :extra_id("{folder.text()}/{release.names_file}: {extra.message()}")
+      }
+    }
   }
 
   // A misspelled path would otherwise send a feature's bytes to another team unnoticed.
@@ -63,7 +72,20 @@ fn load(folder: cli.File) -> Release {
     warn("{folder.text()}/{release.owners_file}: warning: {path} isn't in the bundle")
   }
 
-  loaded
+  :sound(loaded)
+}
+
+fn Reading.into_release(take self) -> Release {
+  match take self {
+    :sound(loaded) => loaded
+    :extra_id(message) => fail Failure.bad_input(message)
+  }
+}
+
+fn load_both(old_folder: cli.File, new_folder: cli.File) -> (Release, Release) {
+  before = read_folder(old_folder)
+  after = read_folder(new_folder)
+  (before.into_release(), after.into_release())
 }
 
 fn warn(message: Str) { Log.line("accountant: {system.unquoted_line(message)}") }
@@ -75,19 +97,9 @@ fn print(write: fn(fn([u8]) fails io.Error) fails io.Error) {
 }
 
 fn print_map(folder: cli.File) -> u8 {
-  loaded = load(folder)
+  loaded = read_folder(folder).into_release()
   print(add => byte_map.write(loaded.ledger, add))
   0
-}
-
-fn load_both(old_folder: cli.File, new_folder: cli.File) -> (Release, Release) {
-  before = load(old_folder) catch :extra_id(message) {
-    // Any other fault is reported first, even if it's in the new release.
-    _ = load(new_folder) catch :extra_id(_) {}
-    fail Failure.extra_id(message)
-  }
-
-  (before, load(new_folder))
 }
 
 // Returns 1 if a team is over its budget.
@@ -152,7 +164,7 @@ fn main() -> u8 {
   command = cli.read<Command>("accountant") catch e { return cli.report(e) }
   run(command) catch failure {
     (exit_code, message) = match failure {
-      :bad_input(text) | :extra_id(text) => (u8(2), text)
+      :bad_input(text) => (u8(2), text)
       :lost_output(text) => (u8(3), text)
     }
 

@@ -59,7 +59,6 @@ pub type Mismatch =
   | unnamed(id: u32)
   | too_long(id: u32)
   | repeated(path: Text)
-  | extra(id: u32)
 
 pub fn Mismatch.message(self) -> Text {
   match self {
@@ -67,9 +66,14 @@ pub fn Mismatch.message(self) -> Text {
     :unnamed(id) => "id {id} has no name"
     :too_long(id) => "the path of id {id} is longer than {max_label_bytes.with_noun("byte")}"
     :repeated(path) => "two ids have the path {path}"
-    :extra(id) => "id {id} isn't in the bundle"
   }
 }
+
+// The list fits its bundle, but also names this id. That isn't a Mismatch, since it's reported last
+// of all faults, even after those of the other release.
+pub data ExtraId { id: u32 }
+
+pub fn ExtraId.message(self) -> Text { "id {@id} isn't in the bundle" }
 
 data Place { path: Label, owner: Owner }
 
@@ -160,7 +164,7 @@ pub fn name_resources(packed: Bundle, name_list: Names, owner_list: Owners) -> N
     resources.push(Resource { path, owner, content: stored.content, parts: stored.parts })
   }
 
-  if lowest_extra_id(packed, name_list) is some(id) { fail Mismatch.extra(id) }
+  if lowest_extra_id(packed, name_list) is some(id) { fail ExtraId { id } }
 
   // Odd bytes are handed out in this order. Teams come first, so that a feature's name can only
   // move a byte within its own team.

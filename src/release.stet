@@ -21,7 +21,7 @@ pub data Release {
 }
 
 // `file` is one of the three names above.
-pub data BadFile { file: Text, message: Text, is_extra_id: Bool = false }
+pub data BadFile { file: Text, message: Text }
 
 // Rules 4 and 5, of a whole release that has this bundle and these resources and tables.
 spec fn is_accounted_for(loaded: Release, packed: Bundle, named: Named) -> Bool {
@@ -40,6 +40,7 @@ spec fn is_accounted_for(loaded: Release, packed: Bundle, named: Named) -> Bool 
     }
 }
 
+// Fails with a `naming.ExtraId` if that's the only fault, and otherwise with a BadFile.
 pub fn Release.new(files: Files) -> Release {
   claim if succeeds { result.ledger.size == files.bundle.size }
 
@@ -77,8 +78,8 @@ pub fn Release.new(files: Files) -> Release {
     fail BadFile { file: owners_file, message: e.describe() }
   }
 
-  named = naming.name_resources(packed, name_list, owner_list) catch e {
-    fail BadFile { file: names_file, message: e.message(), is_extra_id: e is :extra(_) }
+  named = naming.name_resources(packed, name_list, owner_list) catch naming.Mismatch(e) {
+    fail BadFile { file: names_file, message: e.message() }
   }
 
   Release {
