@@ -16,8 +16,9 @@ import ./sample
 // A release is a folder with bundle.rsb, names.txt and owners.txt.
 type Command =
   | sample(folder: cli.File, SampleOptions)  // create a folder with two releases, old and new
-  | compare(old_release: cli.File, new_release: cli.File, CompareOptions)  // explain the growth
-  | bill(old_release: cli.File, new_release: cli.File, BillOptions)  // bill for what came or went
+  | compare(old_release: cli.File, new_release: cli.File, Listing)  // explain the growth
+  // bill for what came or went
+  | bill(old_release: cli.File, new_release: cli.File, Listing, BillOptions)
   | map(release: cli.File)  // list every byte of a release, and who pays for it
 
 data SampleOptions {
@@ -25,20 +26,22 @@ data SampleOptions {
   extra: sample.ExtraCount = 0,  // add about N small resources
 }
 
-data CompareOptions {
+data Listing {
   top: Size = 10,  // list each team's N largest changes
   all: Bool,       // list every change
 }
 
+fn Listing.limit(self) -> Size {
+  if @all { Size.largest() } else { @top }
+}
+
 data BillOptions {
-  top: Size = 10,     // list each team's N largest changes
-  all: Bool,          // list every change
   overhead: Budget?,  // give the overhead a budget of N bytes
 }
 
 Command is cli.Cli
-BillOptions is cli.Cli { top as "--top N", overhead as "--overhead N" }
-CompareOptions is cli.Cli { top as "--top N" }
+BillOptions is cli.Cli { overhead as "--overhead N" }
+Listing is cli.Cli { top as "--top N" }
 SampleOptions is cli.Cli { seed as "--seed N", extra as "--extra N" }
 
 // Each case holds the message for the user.
@@ -102,22 +105,29 @@ fn print_map(folder: cli.File) -> u8 {
   0
 }
 
-// Returns 1 if a team is over its budget.
-fn print_comparison(old_folder: cli.File, new_folder: cli.File, options: CompareOptions) -> u8 {
-  (before, after) = load_both(old_folder, new_folder)
-  compared = comparison.compare(before.ledger, after.ledger, after.owners.budgets)
-  top = if options.all { Size.largest() } else { options.top }
-  print(add => add(report.render(before, after, compared, top)))
-  if compared.is_within_budgets() { 0 } else { 1 }
+// Returns the exit code, which is 1 if a row is over its budget.
+fn print_report(text: Str, is_within_budgets: Bool) -> u8 {
+  print(add => add(text))
+  if is_within_budgets { 0 } else { 1 }
 }
 
-// Returns 1 if a row is over its budget.
-fn print_bill(old_folder: cli.File, new_folder: cli.File, options: BillOptions) -> u8 {
+fn print_comparison(old_folder: cli.File, new_folder: cli.File, listing: Listing) -> u8 {
   (before, after) = load_both(old_folder, new_folder)
-  bill = billing.bill(before.ledger, after.ledger, before.owners, after.owners, options.overhead)
-  top = if options.all { Size.largest() } else { options.top }
-  print(add => add(report.render_bill(before, after, bill, top)))
-  if bill.is_within_budgets() { 0 } else { 1 }
+  compared = comparison.compare(before.ledger, after.ledger, after.owners.budgets)
+  text = report.render(before, after, compared, listing.limit())
+  print_report(text, compared.is_within_budgets())
+}
+
+fn print_bill(
+  old_folder: cli.File,
+  new_folder: cli.File,
+  listing: Listing,
+  overhead: Budget?,
+) -> u8 {
+  (before, after) = load_both(old_folder, new_folder)
+  bill = billing.bill(before.ledger, after.ledger, before.owners, after.owners, overhead)
+  text = report.render_bill(before, after, bill, listing.limit())
+  print_report(text, bill.is_within_budgets())
 }
 
 // The folder appears whole or not at all, and never replaces one that has files in it.
@@ -152,8 +162,8 @@ fn run(command: Command) -> u8 {
 
   match command {
     :sample(folder, options) => create_sample(folder, options)
-    :compare(before, after, options) => print_comparison(before, after, options)
-    :bill(before, after, options) => print_bill(before, after, options)
+    :compare(before, after, listing) => print_comparison(before, after, listing)
+    :bill(before, after, listing, options) => print_bill(before, after, listing, options.overhead)
     :map(folder) => print_map(folder)
   }
 }
