@@ -30,13 +30,17 @@ pub data Span { start: Size, end: Size }
 // `parent` is a position in `Bundle.tables`, or none for the top table.
 pub data Table { id: u32, parent: Size?, span: Span }
 
+// A *copy* is a stored payload or string that some resource uses. Several resources may share one,
+// and a bundle may have several of one content. It's known by its position in `Bundle.parts`.
+pub type CopyPosition = Size
+
+// Loading a resource reads its entries and its copy.
 pub data Resource {
   id: u32,
   parent: Size?,
   content: Content,
-  // The positions in `Bundle.parts` of all that's read to load it: its own entry, its target's
-  // entry if it's an alias, and last its payload or string.
-  parts: List<Size>,
+  entry_parts: List<Size>,  // In `Bundle.parts`, its own entry, and its target's if it's an alias.
+  copy_part: CopyPosition,
 }
 
 pub type Bundle {
@@ -48,10 +52,10 @@ pub type Bundle {
 }
   claim @parts.sum(part => part.size) == @size
 
-  // Resources that read the same payload or string have the same content.
+  // A copy has one content.
   claim every a in @resources {
     every b in @resources {
-      if a.parts.last() == b.parts.last() { a.content == b.content }
+      if a.copy_part == b.copy_part { a.content == b.content }
     }
   }
 
@@ -100,7 +104,7 @@ fn Reader.skip_padding(edit self, alignment: u32) {
   }
 }
 
-// A payload or a string.
+// A payload or a string, whether or not it's used.
 data Blob { part: Size, content: Content }
 
 // True if each blob is a part of its own, from `start` up to but not including `end`.
@@ -163,7 +167,7 @@ fn Entry.damage(self, problem: Problem) -> Damage { Damage { offset: @offset, pr
 
 spec fn reads_one_of(blobs: [Blob], resource: Resource) -> Bool {
   any blob in blobs {
-    resource.parts.last() == blob.part and resource.content == blob.content
+    resource.copy_part == blob.part and resource.content == blob.content
   }
 }
 
@@ -175,10 +179,10 @@ fn resolve(entry: Entry, directory: Directory, payloads: [Blob], strings: [Blob]
 
   if entry.tag == :nested_table { return none }
 
-  var parts: List<Size> = [entry.part], target = entry
+  var entry_parts: List<Size> = [entry.part], target = entry
   if entry.tag == :alias {
     target = directory.entries.get(entry.value) else fail entry.damage(:bad_alias)
-    parts.push(target.part)
+    entry_parts.push(target.part)
   }
 
   blobs = match target.tag {
@@ -188,8 +192,13 @@ fn resolve(entry: Entry, directory: Directory, payloads: [Blob], strings: [Blob]
   }
 
   blob = blobs.get(target.value) else fail target.damage(:missing_content)
-  parts.push(blob.part)
-  Resource { id: entry.id, parent: entry.parent, content: blob.content, parts }
+  Resource {
+    id: entry.id,
+    parent: entry.parent,
+    content: blob.content,
+    entry_parts,
+    copy_part: blob.part,
+  }
 }
 
 pub fn parse(bytes: [u8]) -> Bundle {

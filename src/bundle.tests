@@ -34,9 +34,11 @@ test "a bundle is cut into parts" {
 
 test "a resource lists the parts that it needs" {
   [alias, image, label] = parse(example()).resources else panic("there are three resources")
-  expect alias.id == 40 and alias.parent is none and alias.parts == [4, 6, 1]
-  expect image.id == 20 and image.parent == 0 and image.parts == [6, 1]
-  expect label.id == 30 and label.parent == 0 and label.parts == [7, 3]
+  expect alias.id == 40
+    and alias.parent is none
+    and (alias.entry_parts, alias.copy_part) == ([4, 6], 1)
+  expect image.id == 20 and image.parent == 0 and (image.entry_parts, image.copy_part) == ([6], 1)
+  expect label.id == 30 and label.parent == 0 and (label.entry_parts, label.copy_part) == ([7], 3)
   expect alias.content == image.content and image.content.size == 5 and label.content.size == 2
 }
 

@@ -1,7 +1,7 @@
 // Divides the bytes of one bundle among the resources that use them.
 part proofs/ledger
 
-import ./bundle { Bundle, Content, Kind }
+import ./bundle { Bundle, Content, CopyPosition, Kind }
 import ./naming { Named, Resource, comes_before, needs }
 import ./owners { Owner }
 
@@ -11,7 +11,9 @@ pub data Payment { payer: Size, bytes: Size }
 // A part of the bundle, and who pays for it. If nobody does, it's overhead.
 pub data PaidPart { kind: Kind, size: Size, feature_count: Size, payments: List<Payment> }
 
-// What one resource pays in all.
+// What one resource pays in all. A resource that was only renumbered has equal Accounts in two
+// releases, which rule 3's claims rely on. So its copy, whose position changes with every build, is
+// kept in `Ledger.copies` and not here.
 pub data Account {
   path: Text,
   owner: Owner,
@@ -23,9 +25,8 @@ pub data Account {
 pub type Ledger {
   pub readonly size: Size,
   pub readonly parts: List<PaidPart>,
-  pub readonly accounts: List<Account>,  // One for each resource, in the same order.
-  // For each resource, its payload's or string's place in `parts`.
-  pub readonly copies: List<Size>,
+  pub readonly accounts: List<Account>,     // One for each resource, in the same order.
+  pub readonly copies: List<CopyPosition>,  // Each account's copy, in the same order again.
 }
   claim @accounts.sum(account => account.share) + overhead_in(@parts) == @size
   claim @accounts.all_distinct(account => account.path)
@@ -200,12 +201,12 @@ fn users_of_parts(part_count: Size, resources: [Resource]) -> List<List<Size>> {
 
   var users = List.filled(part_count, List<Size>())
   for position, resource in resources {
-    for index, part in resource.parts {
+    for index, part in resource.entry_parts {
       invariant every each, found in users {
         every user in found { user <= position and needs(resources[user], each) }
       }
 
-      invariant every done in resource.parts[..index] {
+      invariant every done in resource.entry_parts[..index] {
         done < part_count and users[done].has(position)
       }
 
@@ -217,6 +218,8 @@ fn users_of_parts(part_count: Size, resources: [Resource]) -> List<List<Size>> {
 
       users[part].push(position)
     }
+
+    users[resource.copy_part].push(position)
   }
 
   users
@@ -292,7 +295,7 @@ pub fn Ledger.new(packed: Bundle, named: Named) -> Ledger {
     parts.push(paid)
   }
 
-  copies = resources.map(resource => resource.parts.last() else panic("a resource has a content"))
+  copies = resources.map(resource => resource.copy_part)
   Ledger { size: packed.size, parts, accounts, copies }
 }
 

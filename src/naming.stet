@@ -1,6 +1,6 @@
 // Gives each resource of a bundle its path and its owner, and each table its feature. Ids stop
 // here, so nothing after this can depend on how a build numbered its resources.
-import ./bundle { Bundle, Content, Span }
+import ./bundle { Bundle, Content, CopyPosition, Span }
 import ./names { Names }
 import ./owners { Owner, Owners }
 import ./word_lines { Label, max_label_bytes }
@@ -9,12 +9,13 @@ pub data Resource {
   path: Label,
   owner: Owner,
   content: Content,
-  parts: List<Size>,  // As in `bundle.Resource`.
+  entry_parts: List<Size>,  // These two are as in `bundle.Resource`.
+  copy_part: CopyPosition,
 }
 
 // True if loading the resource reads the part at this position.
 pub spec fn needs(resource: Resource, position: Int) -> Bool {
-  any part in resource.parts { part == position }
+  resource.copy_part == position or any part in resource.entry_parts { part == position }
 }
 
 pub data Table { feature: Label, span: Span }
@@ -28,7 +29,7 @@ pub type Named {
   claim @resources.all_distinct(resource => resource.path)
   claim every a in @resources {
     every b in @resources {
-      if a.parts.last() == b.parts.last() { a.content == b.content }
+      if a.copy_part == b.copy_part { a.content == b.content }
     }
   }
 
@@ -134,8 +135,10 @@ pub fn name_resources(packed: Bundle, name_list: Names, owner_list: Owners) -> N
   // No resource is lost or made up, and each keeps its content and the parts that it needs.
   claim if succeeds {
     is_permutation(
-      result.resources.map(resource => (resource.content, resource.parts)),
-      packed.resources.map(stored => (stored.content, stored.parts)),
+      result.resources.map(
+        resource => (resource.content, resource.entry_parts, resource.copy_part)
+      ),
+      packed.resources.map(stored => (stored.content, stored.entry_parts, stored.copy_part)),
     )
   }
 
@@ -161,7 +164,13 @@ pub fn name_resources(packed: Bundle, name_list: Names, owner_list: Owners) -> N
     invariant every resource in resources { owner_list.agrees_with(resource.owner) }
 
     Place { path, owner } = namer.place(stored.id, stored.parent)
-    resources.push(Resource { path, owner, content: stored.content, parts: stored.parts })
+    resources.push(Resource {
+      path,
+      owner,
+      content: stored.content,
+      entry_parts: stored.entry_parts,
+      copy_part: stored.copy_part,
+    })
   }
 
   if lowest_extra_id(packed, name_list) is some(id) { fail ExtraId { id } }

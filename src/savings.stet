@@ -45,10 +45,10 @@ fn add_user(edit usages: List<Usage>, resource: Resource) {
       == if needs(resource, position) { was.with_user(resource.owner.feature) } else { was }
   }
 
-  for index, part in resource.parts {
+  for index, part in resource.entry_parts {
     invariant every position, was in old usages {
       usages[position]
-        == if (any done in resource.parts[..index] { done == position }) {
+        == if (any done in resource.entry_parts[..index] { done == position }) {
           was.with_user(resource.owner.feature)
         } else {
           was
@@ -57,6 +57,8 @@ fn add_user(edit usages: List<Usage>, resource: Resource) {
 
     usages[part] = usages[part].with_user(resource.owner.feature)
   }
+
+  usages[resource.copy_part] = usages[resource.copy_part].with_user(resource.owner.feature)
 }
 
 fn usage_of_parts(part_count: Size, resources: [Resource]) -> List<Usage> {
@@ -113,7 +115,8 @@ spec fn is_loaded_by_another(feature: Str, position: Int, resources: [Resource])
 spec fn is_all_borrowed(feature: Str, tables: [Table], resources: [Resource]) -> Bool {
   (every resource in resources {
     if resource.owner.feature == feature {
-      every part in resource.parts { is_loaded_by_another(feature, part, resources) }
+      is_loaded_by_another(feature, resource.copy_part, resources)
+        and every part in resource.entry_parts { is_loaded_by_another(feature, part, resources) }
     }
   })
     and every each in tables {
