@@ -18,7 +18,15 @@ pub table Kind | label: Str {
 }
 
 // A run of bytes that is paid for as a whole. A payload or a string includes its size field.
-pub data Part { kind: Kind, size: Size }
+// Padding is a part of its own, and the part that it follows has its size in `padding_after`.
+pub data Part { kind: Kind, padding_after: u32 = 0, size: Size }
+
+spec fn is_padding_noted(parts: [Part]) -> Bool {
+  every position, part in parts {
+    part.padding_after
+      == if parts.get(position + 1) is some(next) and next.kind == :padding { next.size } else { 0 }
+  }
+}
 
 // What a resource holds. Two resources hold the same bytes if their Contents are equal.
 pub data Content { size: Size, digest: [u8; 32] }
@@ -51,6 +59,7 @@ pub type Bundle {
   pub readonly resources: List<Resource>,
 }
   claim @parts.sum(part => part.size) == @size
+  claim is_padding_noted(@parts)
 
   // A copy has one content.
   claim every a in @resources {
@@ -78,12 +87,14 @@ pub data Damage { offset: Size, problem: Problem }
 // The only way forward through the file is `next_part`, so no byte is skipped or counted twice.
 type Reader { bytes: [u8], offset: Size = 0, parts: List<Part> = [] }
   claim @offset <= @bytes.size and @parts.sum(part => part.size) == @offset
+  claim is_padding_noted(@parts)
 
 fn Reader.next_part(edit self, kind: Kind, size: Int) -> [u8] {
   require size >= 0
 
   start = @offset
   if size > @bytes.size - start { fail Damage { offset: start, problem: :cut_short } }
+  if kind == :padding and edit @parts.last() is some(padded) { padded.padding_after = u32(size) }
   @parts.push(Part { kind, size })
   @offset += size
   @bytes[start..@offset]

@@ -29,6 +29,7 @@ test "a bundle is cut into parts" {
   expect bundle.build == 77 and bundle.size == 94
   expect bundle.parts.map(part => "{part.kind.label} {part.size}").join(", ")
     == "header 24, payload 9, padding 7, string 6, entry 12, table 12, entry 12, entry 12"
+  expect bundle.parts.map(part => part.padding_after) == [0, 7, 0, 0, 0, 0, 0, 0]
   expect bundle.tables == [Table { id: 10, parent: none, span: Span { start: 5, end: 8 } }]
 }
 

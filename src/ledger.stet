@@ -9,7 +9,13 @@ import ./owners { Owner }
 pub data Payment { payer: Size, bytes: Size }
 
 // A part of the bundle, and who pays for it. If nobody does, it's overhead.
-pub data PaidPart { kind: Kind, size: Size, feature_count: Size, payments: List<Payment> }
+pub data PaidPart {
+  kind: Kind,
+  padding_after: u32,
+  size: Size,
+  feature_count: Size,
+  payments: List<Payment>,
+}
 
 // What one resource pays in all. A resource that was only renumbered has equal Accounts in two
 // releases, which rule 3's claims rely on. So its copy, whose position changes with every build, is
@@ -181,7 +187,13 @@ fn divide(part: bundle.Part, users: [Size], accounts: [Account]) -> PaidPart {
     }
   }
 
-  PaidPart { kind: part.kind, size: part.size, feature_count: features.size, payments }
+  PaidPart {
+    kind: part.kind,
+    padding_after: part.padding_after,
+    size: part.size,
+    feature_count: features.size,
+    payments,
+  }
 }
 
 fn divide_evenly(bytes: Size, payers: [Size]) -> List<Payment> {
@@ -318,18 +330,6 @@ fn charge(edit accounts: List<Account>, part: PaidPart) {
   }
 }
 
-// The part at this position and any padding after it, as one amount.
-fn Ledger.padded(self, position: Size) -> bundle.Part {
-  part = @parts[position]
-  padding = if @parts.get(position + 1) is some(next) and next.kind == :padding {
-    next.size
-  } else {
-    0
-  }
-
-  bundle.Part { kind: part.kind, size: part.size + padding }
-}
-
 // The bytes of some copies, and what each resource pays for them.
 pub data CopyCosts { total: Int, shares: List<Int> }
 
@@ -357,7 +357,8 @@ pub fn Ledger.divide_copies(self, is_free: [Bool]) -> CopyCosts {
   var total = 0, shares = List.filled(@accounts.size, 0)
   for position, payers in users {
     if payers.is_empty() { continue }
-    part = @padded(position)
+    stored = @parts[position]
+    part = bundle.Part { kind: stored.kind, size: stored.size + stored.padding_after }
     total += part.size
     for payment in divide(part, payers, @accounts).payments {
       shares[payment.payer] += payment.bytes

@@ -75,13 +75,8 @@ fn usage_of_parts(part_count: Size, resources: [Resource]) -> List<Usage> {
 pub spec fn exclusive_bytes(feature: Str, parts: [Part], resources: [Resource]) -> Int {
   last = parts.last() else return 0
   position = parts.size - 1
-  is_counted = if last.kind == :padding {
-    is_only_for(feature, position - 1, resources)
-  } else {
-    is_only_for(feature, position, resources)
-  }
-
-  exclusive_bytes(feature, parts[..position], resources) + if is_counted { last.size } else { 0 }
+  exclusive_bytes(feature, parts[..position], resources)
+    + if is_only_for(feature, position, resources) { last.size + last.padding_after } else { 0 }
 }
 
 // True if a feature other than this one needs the part at this position, or owns it as a table.
@@ -147,9 +142,9 @@ pub fn by_feature(parts: [Part], resources: [Resource], tables: [Table]) -> Map<
       (savings.get(feature) else 0) == exclusive_bytes(feature, parts[..position], resources)
     }
 
-    // Padding goes with the part before it, which is a payload or else the header.
-    usage = usages[if part.kind == :padding { position - 1 } else { position }]
-    if usage is :only(feature) { savings.get_or_insert(feature, 0) += part.size }
+    if usages[position] is :only(feature) {
+      savings.get_or_insert(feature, 0) += part.size + part.padding_after
+    }
   }
 
   // From here on, a table's owner counts as a user of its entry.
