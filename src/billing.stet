@@ -4,6 +4,7 @@ part proofs/billing
 import ./bundle { Content, entry_size }
 import ./changes { Cause, Change }
 import ./comparison { is_unlike_all, share_of }
+import ./copy_costs
 import ./ledger { Account, Ledger, copy_count }
 import ./matching
 import ./owners { Budget, Owners }
@@ -277,8 +278,8 @@ pub fn bill(
 
   partners = matching.find_partners(before.accounts, after.accounts)
   paired = pairing.pair_copies(before, after, partners)
-  gone = before.divide_copies(paired.before)
-  come = after.divide_copies(paired.after)
+  gone = copy_costs.divide_unpaired(before, paired.before)
+  come = copy_costs.divide_unpaired(after, paired.after)
   lines = lines_for(
     before.accounts, after.accounts, partners, gone.shares, come.shares, old_owners, new_owners,
   )

@@ -130,14 +130,15 @@ spec fn paid_by(feature: Str, payments: [Payment], owner_list: [Owner]) -> Int {
   payments.sum(each => if feature_at(owner_list, each.payer) == feature { each.bytes } else { 0 })
 }
 
-// Splits a part among the features that use it, and then each feature's share among its resources.
-fn divide(part: bundle.Part, users: [Size], accounts: [Account]) -> PaidPart {
+pub data Division { feature_count: Size, payments: List<Payment> }
+
+// Splits bytes among the features that use them, and then each feature's share among its resources.
+pub fn divide(bytes: Size, users: [Size], accounts: [Account]) -> Division {
   proved require every user in users { user < accounts.size }
   proved require are_features_together(users, owners_of(accounts))
 
   spec owner_list = owners_of(accounts)
-  claim result.payments.sum(payment => payment.bytes) + result.overhead() == part.size
-  claim result.kind == part.kind and result.size == part.size
+  claim users.is_empty() or result.payments.sum(payment => payment.bytes) == bytes
   claim result.payments.is_empty() == users.is_empty()
 
   // Only the users pay, and their features pay the same to within a byte.
@@ -162,7 +163,7 @@ fn divide(part: bundle.Part, users: [Size], accounts: [Account]) -> PaidPart {
   proof runs_are_features(users, owner_list)
   var payments = List<Payment>()
   if not features.is_empty() {
-    feature_shares = split(part.size, features.size)
+    feature_shares = split(bytes, features.size)
     for index, payers in features {
       invariant every at, run in features {
         paid_by(feature_at(owner_list, run[0]), payments, owner_list)
@@ -187,13 +188,7 @@ fn divide(part: bundle.Part, users: [Size], accounts: [Account]) -> PaidPart {
     }
   }
 
-  PaidPart {
-    kind: part.kind,
-    padding_after: part.padding_after,
-    size: part.size,
-    feature_count: features.size,
-    payments,
-  }
+  Division { feature_count: features.size, payments }
 }
 
 fn divide_evenly(bytes: Size, payers: [Size]) -> List<Payment> {
@@ -281,6 +276,11 @@ pub fn Ledger.new(packed: Bundle, named: Named) -> Ledger {
   }
 
   claim every position, part in result.parts {
+    part.kind == packed.parts[position].kind
+      and part.padding_after == packed.parts[position].padding_after
+  }
+
+  claim every position, part in result.parts {
     has_odd_bytes_first(part, position, named.resources)
   }
 
@@ -300,7 +300,15 @@ pub fn Ledger.new(packed: Bundle, named: Named) -> Ledger {
       == packed.parts[..position].sum(each => each.size)
 
     prove owners_of(accounts) == resources.map(resource => resource.owner)
-    paid = divide(part, users[position], accounts)
+    Division { feature_count, payments } = divide(part.size, users[position], accounts)
+    paid = PaidPart {
+      kind: part.kind,
+      padding_after: part.padding_after,
+      size: part.size,
+      feature_count,
+      payments,
+    }
+
     prove is_fair(paid, position, resources)
     prove has_odd_bytes_first(paid, position, resources)
     charge(edit accounts, paid)
@@ -328,42 +336,4 @@ fn charge(edit accounts: List<Account>, part: PaidPart) {
     account.share += payment.bytes
     if part.kind is :payload | :string { account.feature_count = part.feature_count }
   }
-}
-
-// The bytes of some copies, and what each resource pays for them.
-pub data CopyCosts { total: Int, shares: List<Int> }
-
-// Divides each copy that isn't free among its users. `is_free` has a flag for each part.
-pub fn Ledger.divide_copies(self, is_free: [Bool]) -> CopyCosts {
-  claim result.shares.size == @accounts.size and result.shares.sum() == result.total
-  claim every user, share in result.shares {
-    share >= 0 and if is_free.get(@copies[user]) == true { share == 0 }
-  }
-
-  var users = List.filled(@parts.size, List<Size>())
-  for user, position in @copies {
-    invariant every at, found in users {
-      every later, each in found {
-        each < user
-          and @copies[each] == at
-          and is_free.get(at) == false
-          and every earlier in 0..later { found[earlier] < each }
-      }
-    }
-
-    if not is_free[position] { users[position].push(user) }
-  }
-
-  var total = 0, shares = List.filled(@accounts.size, 0)
-  for position, payers in users {
-    if payers.is_empty() { continue }
-    stored = @parts[position]
-    part = bundle.Part { kind: stored.kind, size: stored.size + stored.padding_after }
-    total += part.size
-    for payment in divide(part, payers, @accounts).payments {
-      shares[payment.payer] += payment.bytes
-    }
-  }
-
-  CopyCosts { total, shares }
 }

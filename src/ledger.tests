@@ -44,22 +44,3 @@ test "each feature's share is the model's" (items: List<Item>, build: u32) {
     expect own.sum(account => account.share) == model_share(draft, feature)
   }
 }
-
-fn copy_costs(ledger: Ledger, free: [Size] = []) -> CopyCosts {
-  ledger.divide_copies(List.filled_by(ledger.parts.size, position => free.has(position)))
-}
-
-test "a copy and its padding are divided as one amount, and an alias is one of its users" {
-  // Apart, 5 bytes and 11 of padding would be 3 + 6 for desktop, and 2 + 5 for media.
-  icon = payload(5)
-  ledger = ledger_of(draft_of([("tabs/a", icon), ("tabs/b", :alias("tabs/a")), ("video/a", icon)]))
-  expect copy_costs(ledger) == CopyCosts { total: 16, shares: [4, 4, 8] }
-}
-
-test "nobody pays for a free copy, an unused payload or the header's padding" {
-  var draft = draft_of([("tabs/icon", payload(100)), ("video/title", :string("Play"))])
-  draft.leftovers.push("leftover".bytes)
-  ledger = ledger_of(draft)
-  expect copy_costs(ledger) == CopyCosts { total: 120, shares: [112, 8] }
-  expect copy_costs(ledger, [ledger.copies[0]]) == CopyCosts { total: 8, shares: [0, 8] }
-}
