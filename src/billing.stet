@@ -2,7 +2,6 @@
 part proofs/billing
 
 import ./bundle { Content, entry_size }
-import ./changes { Cause, Change }
 import ./comparison { is_unlike_all, share_of }
 import ./copy_costs
 import ./ledger { Account, Ledger, copy_count }
@@ -10,7 +9,13 @@ import ./matching
 import ./owners { Budget, Owners }
 import ./pairing
 
-pub data Team { growth: Int, budget: Budget, billed: Int = 0, lines: List<Change> = [] }
+// `copies` means that the resource kept its content, but its copy was split or merged.
+pub type LineCause = added | removed | edited | copies
+
+// What a team is billed for one resource. A credit is negative.
+pub data Line { team: Text, cause: LineCause, bytes: Int, path: Text }
+
+pub data Team { growth: Int, budget: Budget, billed: Int = 0, lines: List<Line> = [] }
 
 pub type Teams = Map<Text, Team>
 
@@ -36,12 +41,12 @@ pub fn Bill.is_within_budgets(self) -> Bool {
     and (@overhead_budget is not some(budget) or excess(@overhead, budget) == 0)
 }
 
-fn add_line(edit lines: List<Change>, team: Str, cause: Cause, bytes: Int, path: Str) {
-  if bytes != 0 { lines.push(Change { team, cause, bytes, path, detail: "" }) }
+fn add_line(edit lines: List<Line>, team: Str, cause: LineCause, bytes: Int, path: Str) {
+  if bytes != 0 { lines.push(Line { team, cause, bytes, path }) }
 }
 
 // True if the line bills the resource's own team for it as new, and for at least its entry.
-spec fn adds(now: Account, line: Change) -> Bool {
+spec fn bills_as_new(now: Account, line: Line) -> Bool {
   line.cause == :added
     and line.path == now.path
     and line.team == now.owner.team
@@ -71,7 +76,7 @@ fn lines_for(
   charges: [Int],
   old_owners: Owners,
   new_owners: Owners,
-) -> List<Change> {
+) -> List<Line> {
   proved require matching.is_pairing(partners, before, after)
   proved require credits.size == before.size and charges.size == after.size
   proved require every charge in charges { charge >= 0 }
@@ -87,11 +92,11 @@ fn lines_for(
   claim every line in result { is_within_copies(line, before, after, credits, charges) }
   claim every index, now in after {
     if partners[index] is none {
-      any line in result { adds(now, line) }
+      any line in result { bills_as_new(now, line) }
     }
   }
 
-  var lines = List<Change>(), is_matched = List.filled(before.size, false)
+  var lines = List<Line>(), is_matched = List.filled(before.size, false)
 
   // What each old resource would be credited if it were removed, or 0 once it's matched.
   spec var left = credits.map(credit => entry_size + credit)
@@ -107,7 +112,7 @@ fn lines_for(
     if partners[index] is some(position) {
       spec left[position] = 0
       is_matched[position] = true
-      cause: Cause = if before[position].content == now.content { :copies } else { :edited }
+      cause: LineCause = if before[position].content == now.content { :copies } else { :edited }
       add_line(edit lines, now.owner.team, cause, charges[index] - credits[position], now.path)
     } else {
       add_line(edit lines, now.owner.team, :added, entry_size + charges[index], now.path)
@@ -158,7 +163,7 @@ fn unbilled_teams(before: [Account], after: [Account], budgets: Map<Text, Budget
   teams
 }
 
-fn file_lines(edit teams: Teams, lines: [Change]) {
+fn file_lines(edit teams: Teams, lines: [Line]) {
   proved require every _, team in teams { team.billed == 0 and team.lines.is_empty() }
 
   claim total_billed(teams) == lines.sum(line => line.bytes) and are_bills_itemized(teams)
@@ -199,7 +204,7 @@ spec fn is_stored_once(content: Content, books: Ledger) -> Bool {
 }
 
 // What a line has for the resource's own entry. The rest of it is for copies.
-spec fn entry_bytes(line: Change) -> Int {
+spec fn entry_bytes(line: Line) -> Int {
   match line.cause {
     :added => 12
     :removed => -12
@@ -269,7 +274,8 @@ pub fn bill(
   // What's really new never escapes its team's bill.
   claim every now in after.accounts {
     if is_unlike_all(now, before.accounts) {
-      result.teams.get(now.owner.team) is some(team) and any line in team.lines { adds(now, line) }
+      result.teams.get(now.owner.team) is some(team)
+        and any line in team.lines { bills_as_new(now, line) }
     }
   }
 

@@ -8,7 +8,7 @@ import ./scenes { printed, run_on, tables_in, with_tool, write_release }
 
 fn Bill.lines(self) -> List<Text> {
   @teams.values().flat_map(team => {
-    team.lines.map(line => "{line.team} {line.bytes} {line.cause.label} {line.path}")
+    team.lines.map(line => "{line.team} {line.bytes} {line.cause.name} {line.path}")
   })
 }
 

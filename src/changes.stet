@@ -10,7 +10,6 @@ pub table Cause | label: Str {
   sharing       | "sharing"
   taken_over    | "taken over"
   handed_over   | "handed over"
-  copies        | "copies"  // Only a bill has this one.
 }
 
 pub data Change { team: Text, cause: Cause, bytes: Int, path: Text, detail: Text }

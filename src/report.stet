@@ -1,6 +1,6 @@
 // Lays out a comparison or a bill for people to read.
 import unicode
-import ./billing { Bill }
+import ./billing { Bill, Line }
 import ./bundle { Kind }
 import ./changes { Cause, Change }
 import ./comparison { Comparison, Team }
@@ -64,20 +64,36 @@ fn section(title: Str, growth: Int, rows: [Row]) -> Text {
   "{title}: {signed(growth)}\n" + unicode.format_table(rows, [:left, :right])
 }
 
-// Lists the `top` largest changes, and then one line for the rest so that the column still adds up.
-fn change_rows(all: [Change], top: Size) -> List<Row> {
-  sorted = all.sorted_by(change => (-change.bytes.abs(), change.path[..]))
-  shown = sorted.first_items(top)
+// How a team's section shows a change, or a line of a bill.
+data Listed { bytes: Int, cause: Str, path: Str, detail: Str = "" }
+
+fn listed_change(change: Change) -> Listed {
+  Listed {
+    bytes: change.bytes,
+    cause: change.cause.label,
+    path: change.path,
+    detail: change.detail,
+  }
+}
+
+fn listed_line(line: Line) -> Listed {
+  Listed { bytes: line.bytes, cause: line.cause.name, path: line.path }
+}
+
+// Lists the `top` largest, and then one row for the rest so that the column still adds up.
+fn largest_rows(take all: List<Listed>, top: Size) -> List<Row> {
+  all.sort_by(each => (-each.bytes.abs(), each.path))
+  shown = all.first_items(top)
   var rows = List<Row>()
-  for change in shown {
-    detail = if change.detail.is_empty() { "" } else { " ({change.detail})" }
-    rows.push(["", signed(change.bytes), change.cause.label, change.path + detail])
+  for each in shown {
+    detail = if each.detail.is_empty() { "" } else { " ({each.detail})" }
+    rows.push(["", signed(each.bytes), each.cause, each.path + detail])
   }
 
-  rest = sorted[shown.size..]
+  rest = all[shown.size..]
   if not rest.is_empty() {
     note = "{rest.size.with_noun("change")} that --all would list"
-    rows.push(["", signed(rest.sum(change => change.bytes)), "other", note])
+    rows.push(["", signed(rest.sum(each => each.bytes)), "other", note])
   }
 
   rows
@@ -102,7 +118,7 @@ fn overhead_rows(before: Release, after: Release) -> List<Row> {
   rows
 }
 
-spec fn share_of(owner: Owner, accounts: [Account]) -> Int {
+spec fn feature_share(owner: Owner, accounts: [Account]) -> Int {
   accounts.sum(account => if account.owner == owner { account.share } else { 0 })
 }
 
@@ -111,7 +127,7 @@ data Feature { owner: Owner, share: Int, saved: Int }
 // Returns each feature that has a resource, with the one that would save most first.
 fn features_of(current: Release) -> List<Feature> {
   claim every feature in result {
-    feature.share == share_of(feature.owner, current.ledger.accounts)
+    feature.share == feature_share(feature.owner, current.ledger.accounts)
       and feature.saved == (current.savings.get(feature.owner.feature) else 0)
   }
 
@@ -123,7 +139,7 @@ fn features_of(current: Release) -> List<Feature> {
   var shares = Map<Owner, Int>()
   for index, account in accounts {
     invariant every owner: Owner {
-      (shares.get(owner) else 0) == share_of(owner, accounts[..index])
+      (shares.get(owner) else 0) == feature_share(owner, accounts[..index])
     }
 
     invariant every done in accounts[..index] { shares.has(done.owner) }
@@ -162,7 +178,7 @@ pub fn render(before: Release, after: Release, compared: Comparison, top: Size) 
   ]
   for (name, team) in teams {
     if team.changes.is_empty() { continue }
-    blocks.push(section(name, team.growth(), change_rows(team.changes, top)))
+    blocks.push(section(name, team.growth(), largest_rows(team.changes.map(listed_change), top)))
   }
 
   overhead = overhead_rows(before, after)
@@ -202,7 +218,7 @@ pub fn render_bill(before: Release, after: Release, bill: Bill, top: Size) -> Te
   var blocks: List<Text> = [headline(before, after), bill_table(before, after, bill, teams)]
   for (name, team) in teams {
     if team.lines.is_empty() { continue }
-    blocks.push(section(name, team.billed, change_rows(team.lines, top)))
+    blocks.push(section(name, team.billed, largest_rows(team.lines.map(listed_line), top)))
   }
 
   blocks.join("\n")

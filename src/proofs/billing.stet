@@ -4,7 +4,7 @@ part of billing
 // True if the line is for a new resource that's added or whose bill and credit differ, or for an
 // old one that has no match.
 spec fn is_called_for(
-  line: Change,
+  line: Line,
   before: [Account],
   after: [Account],
   partners: [Size?],
@@ -24,7 +24,7 @@ spec fn is_called_for(
 
 // True if the line only goes beyond its entry's bytes for a resource that has a charge or a credit.
 spec fn is_within_copies(
-  line: Change,
+  line: Line,
   before: [Account],
   after: [Account],
   credits: [Int],
@@ -39,12 +39,12 @@ spec fn is_within_copies(
     })
 }
 
-spec fn is_filed(line: Change, teams: Teams) -> Bool {
+spec fn is_filed(line: Line, teams: Teams) -> Bool {
   teams.get(line.team) is some(team) and team.lines.has(line)
 }
 
 // True if `teams` has the figures of `earlier`, and just these lines.
-spec fn has_just(lines: [Change], teams: Teams, earlier: Teams) -> Bool {
+spec fn has_just(lines: [Line], teams: Teams, earlier: Teams) -> Bool {
   (every line in lines { is_filed(line, teams) }) and every name, team in teams {
     earlier.get(name) is some(was)
       and team.growth == was.growth
