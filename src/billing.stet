@@ -2,12 +2,13 @@
 part proofs/billing
 
 import ./bundle { Content, entry_size }
-import ./comparison { is_unlike_all, share_of }
+import ./comparison { is_unlike_all }
 import ./copy_costs
 import ./ledger { Account, Ledger, copy_count }
 import ./matching
 import ./owners { Budget, Owners }
 import ./pairing
+import ./team_totals { Team, Teams, add_up_shares, are_figures_right, excess, figures, is_filed }
 
 // `copies` means that the resource kept its content, but its copy was split or merged.
 pub type LineCause = added | removed | edited | copies
@@ -15,29 +16,22 @@ pub type LineCause = added | removed | edited | copies
 // What a team is billed for one resource. A credit is negative.
 pub data Line { team: Text, cause: LineCause, bytes: Int, path: Text }
 
-pub data Team { growth: Int, budget: Budget, billed: Int = 0, lines: List<Line> = [] }
+pub data Bill { teams: Teams<Line>, overhead: Int, overhead_budget: Budget? }
 
-pub type Teams = Map<Text, Team>
+spec fn lines_total(team: Team<Line>) -> Int { team.items.sum(line => line.bytes) }
 
-pub data Bill {
-  teams: Teams,  // The same teams as in a comparison.
-  overhead: Int,
-  overhead_budget: Budget?,
-}
+pub fn billed(team: Team<Line>) -> Int {
+  claim result == lines_total(team)
 
-// Returns how far a bill is over its budget, or 0 if it isn't.
-pub fn excess(billed: Int, budget: Budget) -> Int {
-  claim result == max(billed - budget, 0)
-
-  if billed > budget { billed - budget } else { 0 }
+  team.items.sum(line => line.bytes)
 }
 
 pub fn Bill.is_within_budgets(self) -> Bool {
   claim result
-    == ((every _, team in @teams { team.billed <= team.budget })
+    == ((every _, team in @teams { lines_total(team) <= team.budget })
       and if @overhead_budget is some(limit) { @overhead <= limit })
 
-  @teams.all((_, team) => excess(team.billed, team.budget) == 0)
+  @teams.all((_, team) => excess(billed(team), team.budget) == 0)
     and (@overhead_budget is not some(budget) or excess(@overhead, budget) == 0)
 }
 
@@ -132,51 +126,21 @@ fn lines_for(
   lines
 }
 
-spec fn total_billed(teams: Teams) -> Int { teams.values().sum(team => team.billed) }
+spec fn total_billed(teams: Teams<Line>) -> Int { teams.values().sum(team => lines_total(team)) }
 
-spec fn are_bills_itemized(teams: Teams) -> Bool {
-  every _, team in teams { team.lines.sum(line => line.bytes) == team.billed }
-}
+fn file_lines(edit teams: Teams<Line>, lines: [Line]) {
+  proved require every _, team in teams { team.items.is_empty() }
 
-// True if each team has the growth of its own resources, and the budget that's listed for it.
-spec fn are_figures_right(
-  teams: Teams,
-  before: [Account],
-  after: [Account],
-  budgets: Map<Text, Budget>,
-) -> Bool {
-  every name, team in teams {
-    team.growth == share_of(name, after) - share_of(name, before)
-      and team.budget == (budgets.get(name) else 0)
-  }
-}
-
-fn unbilled_teams(before: [Account], after: [Account], budgets: Map<Text, Budget>) -> Teams {
-  claim are_figures_right(result, before, after, budgets)
-  claim every _, team in result { team.billed == 0 and team.lines.is_empty() }
-
-  var teams = Teams()
-  for name, team in comparison.add_up_shares(before, after, budgets) {
-    teams[name] = Team { growth: team.growth(), budget: team.budget }
-  }
-
-  teams
-}
-
-fn file_lines(edit teams: Teams, lines: [Line]) {
-  proved require every _, team in teams { team.billed == 0 and team.lines.is_empty() }
-
-  claim total_billed(teams) == lines.sum(line => line.bytes) and are_bills_itemized(teams)
-  claim has_just(lines, teams, old teams)
+  claim total_billed(teams) == lines.sum(line => line.bytes)
+  claim has_just(lines, teams)
+  claim every name: Text { figures(teams, name) == figures(old teams, name) }
 
   for index, line in lines {
     invariant total_billed(teams) == lines[..index].sum(each => each.bytes)
-    invariant are_bills_itemized(teams)
-    invariant has_just(lines[..index], teams, old teams)
+    invariant has_just(lines[..index], teams)
+    invariant every name: Text { figures(teams, name) == figures(old teams, name) }
 
-    edit team = teams[line.team]
-    team.billed += line.bytes
-    team.lines.push(line)
+    teams[line.team].items.push(line)
   }
 }
 
@@ -186,9 +150,9 @@ fn other_bytes(books: Ledger, unpaired_bytes: Int) -> Int {
   books.size - entry_size * books.accounts.size - unpaired_bytes
 }
 
-spec fn has_line(path: Str, teams: Teams) -> Bool {
+spec fn has_line(path: Str, teams: Teams<Line>) -> Bool {
   any _, team in teams {
-    any line in team.lines { line.path == path }
+    any line in team.items { line.path == path }
   }
 }
 
@@ -236,12 +200,11 @@ pub fn bill(
 ) -> Bill {
   // Rule 2.
   claim total_billed(result.teams) + result.overhead == after.size - before.size
-  claim are_bills_itemized(result.teams)
 
   // Rule 8. Whatever the paths and the matching, only a content that gained a copy is billed, and
   // only one that lost a copy is credited.
   claim every _, team in result.teams {
-    every line in team.lines {
+    every line in team.items {
       (line.bytes <= entry_bytes(line) or has_gained_copy(line.path, before, after))
         and (line.bytes >= entry_bytes(line) or has_lost_copy(line.path, before, after))
     }
@@ -275,7 +238,7 @@ pub fn bill(
   claim every now in after.accounts {
     if is_unlike_all(now, before.accounts) {
       result.teams.get(now.owner.team) is some(team)
-        and any line in team.lines { bills_as_new(now, line) }
+        and any line in team.items { bills_as_new(now, line) }
     }
   }
 
@@ -290,7 +253,7 @@ pub fn bill(
     before.accounts, after.accounts, partners, gone.shares, come.shares, old_owners, new_owners,
   )
 
-  var teams = unbilled_teams(before.accounts, after.accounts, new_owners.budgets)
+  var teams = add_up_shares<Line>(before.accounts, after.accounts, new_owners.budgets)
   file_lines(edit teams, lines)
   overhead = other_bytes(after, come.total) - other_bytes(before, gone.total)
   Bill { teams, overhead, overhead_budget }

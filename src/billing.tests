@@ -8,7 +8,7 @@ import ./scenes { printed, run_on, tables_in, with_tool, write_release }
 
 fn Bill.lines(self) -> List<Text> {
   @teams.values().flat_map(team => {
-    team.lines.map(line => "{line.team} {line.bytes} {line.cause.name} {line.path}")
+    team.items.map(line => "{line.team} {line.bytes} {line.cause.name} {line.path}")
   })
 }
 
@@ -26,7 +26,7 @@ test "an alias pays for its own entry, and nothing for a copy that was there" {
 test "an edit that fits in the padding has no line" {
   billed = pair_of([("tabs/icon", payload(17))], [("tabs/icon", payload(32))]).bill()
   expect billed.lines().is_empty() and billed.overhead == 0
-  expect billed.teams["desktop"].growth == 15
+  expect billed.teams["desktop"].growth() == 15
 }
 
 test "those who still use an edited copy pay for all of it" {

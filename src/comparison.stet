@@ -1,119 +1,40 @@
-// Adds up two releases team by team, and files each change under its team.
+// Explains each team's growth between two releases, by filing each change under its team.
 import ./changes { Change, adds, bytes_for }
 import ./ledger { Account, Ledger, overhead_in }
-import ./matching { Fate, growth_for, has_path, share_for, surplus }
+import ./matching { Fate, growth_for, has_path, surplus }
 import ./owners { Budget }
-
-pub data Team { before: Int = 0, after: Int = 0, budget: Budget = 0, changes: List<Change> = [] }
-
-pub fn Team.growth(self) -> Int { @after - @before }
-
-// Returns how far the team is over its budget, or 0 if it isn't.
-pub fn Team.excess(self) -> Int {
-  claim result == max(@after - @before - @budget, 0)
-
-  if @growth() > @budget { @growth() - @budget } else { 0 }
+import ./team_totals {
+  Teams, add_up_shares, are_figures_right, excess, figures, is_filed, team_named, team_share,
+  total_after, total_before,
 }
 
 pub data Comparison {
-  teams: Map<Text, Team>,  // Every team that has bytes in either release, or has a budget.
-  unchanged_count: Int,    // The resources with nothing to explain, whatever their ids.
+  teams: Teams<Change>,
+  unchanged_count: Int,  // The resources with nothing to explain, whatever their ids.
 }
 
 pub fn Comparison.is_within_budgets(self) -> Bool {
   claim result == every _, team in @teams { team.after - team.before <= team.budget }
 
-  @teams.all((_, team) => team.excess() == 0)
+  @teams.all((_, team) => excess(team.growth(), team.budget) == 0)
 }
-
-pub type Teams = Map<Text, Team>
-
-fn team_named(edit teams: Teams, name: Str) -> edit Team { teams.get_or_insert(name, Team {}) }
-
-spec fn total_before(teams: Teams) -> Int { teams.values().sum(team => team.before) }
-spec fn total_after(teams: Teams) -> Int { teams.values().sum(team => team.after) }
 
 // The part of a team's growth that its changes don't account for.
-spec fn unexplained(teams: Teams, name: Str) -> Int {
+spec fn unexplained(teams: Teams<Change>, name: Str) -> Int {
   team = teams.get(name) else return 0
-  team.after - team.before - team.changes.sum(change => change.bytes)
+  team.after - team.before - team.items.sum(change => change.bytes)
 }
 
-// The shares of a team's own resources.
-pub spec fn share_of(name: Str, accounts: [Account]) -> Int {
-  accounts.sum(account => share_for(name, account))
-}
-
-// A team's old share, new share and budget. One that isn't there has nothing but zeros.
-spec fn figures(teams: Teams, name: Str) -> (Int, Int, Int) {
-  team = teams.get(name) else return (0, 0, 0)
-  (team.before, team.after, team.budget)
-}
-
-// True if each team has the shares of its own resources, and the budget that's listed for it.
-spec fn are_figures_right(
-  teams: Teams,
-  before: [Account],
-  after: [Account],
-  budgets: Map<Text, Budget>,
-) -> Bool {
-  every name: Text {
-    figures(teams, name)
-      == (share_of(name, before), share_of(name, after), budgets.get(name) else 0)
-  }
-}
-
-pub fn add_up_shares(before: [Account], after: [Account], budgets: Map<Text, Budget>) -> Teams {
-  claim total_before(result) == before.sum(account => account.share)
-  claim total_after(result) == after.sum(account => account.share)
-  claim are_figures_right(result, before, after, budgets)
-  claim every _, team in result { team.changes.is_empty() }
-
-  var teams = Teams()
-  for name, budget in budgets {
-    invariant total_before(teams) == 0 and total_after(teams) == 0
-    invariant every _, team in teams { team.changes.is_empty() }
-    invariant every each: Text {
-      figures(teams, each) == (0, 0, if _rest.has(each) { 0 } else { budgets.get(each) else 0 })
-    }
-
-    team_named(edit teams, name).budget = budget
-  }
-
-  for index, account in before {
-    invariant total_before(teams) == before[..index].sum(was => was.share)
-    invariant total_after(teams) == 0
-    invariant every _, team in teams { team.changes.is_empty() }
-    invariant are_figures_right(teams, before[..index], [], budgets)
-
-    team_named(edit teams, account.owner.team).before += account.share
-  }
-
-  for index, account in after {
-    invariant total_before(teams) == before.sum(was => was.share)
-    invariant total_after(teams) == after[..index].sum(now => now.share)
-    invariant every _, team in teams { team.changes.is_empty() }
-    invariant are_figures_right(teams, before, after[..index], budgets)
-
-    team_named(edit teams, account.owner.team).after += account.share
-  }
-
-  teams
-}
-
-spec fn are_under_their_teams(teams: Teams) -> Bool {
+spec fn are_under_their_teams(teams: Teams<Change>) -> Bool {
   every name, team in teams {
-    every change in team.changes { change.team == name }
+    every change in team.items { change.team == name }
   }
 }
 
-spec fn is_filed(change: Change, teams: Teams) -> Bool {
-  teams.get(change.team) is some(team) and team.changes.has(change)
-}
-
-fn file_changes(edit teams: Teams, explanation: [Change]) {
+fn file_changes(edit teams: Teams<Change>, explanation: [Change]) {
   claim every change: Change {
-    is_filed(change, teams) == (is_filed(change, old teams) or explanation.has(change))
+    is_filed(change, change.team, teams)
+      == (is_filed(change, change.team, old teams) or explanation.has(change))
   }
 
   claim if are_under_their_teams(old teams) { are_under_their_teams(teams) }
@@ -128,7 +49,8 @@ fn file_changes(edit teams: Teams, explanation: [Change]) {
   for index, change in explanation {
     invariant if are_under_their_teams(old teams) { are_under_their_teams(teams) }
     invariant every each: Change {
-      is_filed(each, teams) == (is_filed(each, old teams) or explanation[..index].has(each))
+      is_filed(each, each.team, teams)
+        == (is_filed(each, each.team, old teams) or explanation[..index].has(each))
     }
 
     invariant every name: Text { figures(teams, name) == figures(old teams, name) }
@@ -139,7 +61,7 @@ fn file_changes(edit teams: Teams, explanation: [Change]) {
         == unexplained(old teams, name) - explanation[..index].sum(each => bytes_for(name, each))
     }
 
-    team_named(edit teams, change.team).changes.push(change)
+    team_named(edit teams, change.team).items.push(change)
   }
 }
 
@@ -160,8 +82,8 @@ pub spec fn is_unlike_all(now: Account, before: [Account]) -> Bool {
   every was in before { was.path != now.path and was.content != now.content }
 }
 
-spec fn is_listed_as_added(now: Account, teams: Teams) -> Bool {
-  teams.get(now.owner.team) is some(team) and any change in team.changes { adds(now, change) }
+spec fn is_listed_as_added(now: Account, teams: Teams<Change>) -> Bool {
+  teams.get(now.owner.team) is some(team) and any change in team.items { adds(now, change) }
 }
 
 pub fn compare(before: Ledger, after: Ledger, budgets: Map<Text, Budget>) -> Comparison {
@@ -173,17 +95,18 @@ pub fn compare(before: Ledger, after: Ledger, budgets: Map<Text, Budget>) -> Com
 
   // Nobody gets past the check by being left out of it, and nobody is blamed for another's growth.
   claim result.is_within_budgets() == every name: Text {
-    share_of(name, after.accounts) - share_of(name, before.accounts) <= (budgets.get(name) else 0)
+    team_share(name, after.accounts) - team_share(name, before.accounts)
+      <= (budgets.get(name) else 0)
   }
 
   // A team's changes are its whole growth.
   claim every _, team in result.teams {
-    team.changes.sum(change => change.bytes) == team.after - team.before
+    team.items.sum(change => change.bytes) == team.after - team.before
   }
 
   // What was only renumbered or renamed is never listed as added, and what's really new always is.
   claim every _, team in result.teams {
-    every change in team.changes {
+    every change in team.items {
       if change.cause == :added { is_fair_addition(change, before.accounts, after.accounts) }
     }
   }
@@ -194,12 +117,12 @@ pub fn compare(before: Ledger, after: Ledger, budgets: Map<Text, Budget>) -> Com
 
   // What was only renumbered isn't listed under any other cause either.
   claim every _, team in result.teams {
-    every change in team.changes {
+    every change in team.items {
       not is_only_renumbered(change.path, before.accounts, after.accounts)
     }
   }
 
-  var teams = add_up_shares(before.accounts, after.accounts, budgets), unchanged_count = 0
+  var teams = add_up_shares<Change>(before.accounts, after.accounts, budgets), unchanged_count = 0
   fates = matching.match_up(before.accounts, after.accounts)
   for index, fate in fates {
     // Filing changes leaves every figure alone.
@@ -212,13 +135,13 @@ pub fn compare(before: Ledger, after: Ledger, budgets: Map<Text, Budget>) -> Com
 
     invariant are_under_their_teams(teams)
     invariant every change: Change {
-      if is_filed(change, teams) and change.cause == :added {
+      if is_filed(change, change.team, teams) and change.cause == :added {
         is_fair_addition(change, before.accounts, after.accounts)
       }
     }
 
     invariant every change: Change {
-      if is_filed(change, teams) {
+      if is_filed(change, change.team, teams) {
         not is_only_renumbered(change.path, before.accounts, after.accounts)
       }
     }

@@ -5,36 +5,41 @@ import ./model
 import ./packer { Body, Draft }
 import ./plans { EntryValue }
 import ./scenes { printed, refusal, run_on, tables_in, with_tool }
+import ./team_totals { Team }
+
+fn excess_of(team: Team<Change>) -> Int { excess(team.growth(), team.budget) }
 
 test "a team may grow by exactly its budget of 100, and no more" {
   before = [("tabs/icon", payload(50))]
   expect pair_of(before, [("tabs/icon", payload(150))]).compare().is_within_budgets()
 
   over = pair_of(before, [("tabs/icon", payload(151))]).compare()
-  expect not over.is_within_budgets() and over.teams["desktop"].excess() == 1
+  expect not over.is_within_budgets() and excess_of(over.teams["desktop"]) == 1
 }
 
 test "a team that's left alone with a shared payload grows" {
   font = payload(1000)
   compared = pair_of([("tabs/font", font), ("video/font", font)], [("video/font", font)]).compare()
   expect compared.teams["desktop"].growth() == -512
-  expect compared.teams["media"].changes.map(change => (change.cause, change.bytes))
+  expect compared.teams["media"].items.map(change => (change.cause, change.bytes))
     == [(:sharing, 500)]
 }
 
 test "growth that nobody owns is over budget" {
   compared = pair_of([], [("stray", payload(10))]).compare()
-  expect compared.teams["(unowned)"].excess() == 22 and not compared.is_within_budgets()
+  expect excess_of(compared.teams["(unowned)"]) == 22 and not compared.is_within_budgets()
 }
 
 test "renumbering changes nothing" {
   resources = [("tabs/a", payload(11)), ("menu/b", payload(11)), ("video/c", Body.alias("tabs/a"))]
   compared = pair_of(resources, resources).compare()
   expect compared.unchanged_count == 3
-  expect compared.teams.all((_, team) => team.growth() == 0 and team.changes.is_empty())
+  expect compared.teams.all((_, team) => team.growth() == 0 and team.items.is_empty())
 }
 
-fn Team.causes(self) -> List<Text> { @changes.map(change => "{change.cause.label} {change.path}") }
+fn causes(team: Team<Change>) -> List<Text> {
+  team.items.map(change => "{change.cause.label} {change.path}")
+}
 
 test "a renamed feature keeps its font when another team starts to use it" {
   font = payload(1000)
@@ -42,15 +47,15 @@ test "a renamed feature keeps its font when another team starts to use it" {
   new_owners =
     "team desktop 0\nteam media 0\nfeature strip desktop strip\nfeature captions media captions"
   compared = pair_of([("tabs/font", font)], after, new_owners).compare()
-  expect compared.teams["desktop"].causes() == ["renamed strip/font", "sharing strip/font"]
-  expect compared.teams["media"].causes() == ["added captions/font"]
+  expect causes(compared.teams["desktop"]) == ["renamed strip/font", "sharing strip/font"]
+  expect causes(compared.teams["media"]) == ["added captions/font"]
 }
 
 test "a font that moves within a team isn't taken over from someone who dropped theirs" {
   font = payload(1000)
   compared = pair_of([("stray/font", font), ("tabs/font", font)], [("menu/font", font)]).compare()
-  expect compared.teams["desktop"].causes() == ["renamed menu/font", "sharing menu/font"]
-  expect compared.teams["(unowned)"].causes() == ["removed stray/font"]
+  expect causes(compared.teams["desktop"]) == ["renamed menu/font", "sharing menu/font"]
+  expect causes(compared.teams["(unowned)"]) == ["removed stray/font"]
 }
 
 test "renaming a feature that shares 5,000 odd-sized strings doesn't grow another team" {
@@ -79,7 +84,7 @@ test "each team's shares and budget are the model's" (first: List<Item>, second:
 
 test "new ids change nothing" (items: List<Item>, first_build: u32, second_build: u32) {
   compared = Pair.new(draft_from(items, first_build), draft_from(items, second_build)).compare()
-  expect compared.teams.all((_, team) => team.changes.is_empty() and team.growth() == 0)
+  expect compared.teams.all((_, team) => team.items.is_empty() and team.growth() == 0)
 }
 
 // This reverses the order of a and b.
@@ -100,7 +105,7 @@ test "renaming everything adds nothing, and no team grows" (items: List<Item>) {
     expect team.growth() == 0
 
     // A feature's odd bytes may move between its own resources.
-    expect team.changes.all(change => change.cause is :renamed | :sharing)
+    expect team.items.all(change => change.cause is :renamed | :sharing)
   }
 }
 

@@ -3,10 +3,11 @@ import unicode
 import ./billing { Bill, Line }
 import ./bundle { Kind }
 import ./changes { Cause, Change }
-import ./comparison { Comparison, Team }
+import ./comparison { Comparison }
 import ./ledger { Account }
 import ./owners { Budget, Owner }
 import ./release { Release }
+import ./team_totals { Team }
 
 type Row = List<Text>
 
@@ -19,7 +20,8 @@ fn headline(before: Release, after: Release) -> Text {
   "From build {before.build} to build {after.build}: {signed(growth)} bytes\n"
 }
 
-fn budget_cells(budget: Budget, excess: Int) -> Row {
+fn budget_cells(bytes: Int, budget: Budget) -> Row {
+  excess = team_totals.excess(bytes, budget)
   [budget.with_commas(), if excess == 0 { "ok" } else { "OVER by {excess.with_commas()}" }]
 }
 
@@ -27,10 +29,10 @@ fn growth_row(label: Str, before: Int, after: Int) -> Row {
   [label, before.with_commas(), after.with_commas(), signed(after - before)]
 }
 
-fn team_table(before: Release, after: Release, teams: [(Text, Team)]) -> Text {
+fn team_table(before: Release, after: Release, teams: [(Text, Team<Change>)]) -> Text {
   var rows: List<Row> = [["Team", "Old", "New", "Growth", "Budget", "Verdict"]]
   for (name, team) in teams {
-    rows.push(growth_row(name, team.before, team.after) + budget_cells(team.budget, team.excess()))
+    rows.push(growth_row(name, team.before, team.after) + budget_cells(team.growth(), team.budget))
   }
 
   rows.push(growth_row("(overhead)", before.ledger.overhead(), after.ledger.overhead()))
@@ -43,7 +45,7 @@ fn cause_table(before: Release, after: Release, compared: Comparison) -> Text {
   for cause in Cause.all {
     var count = 0, bytes = 0
     for _, team in compared.teams {
-      for change in team.changes {
+      for change in team.items {
         if change.cause != cause { continue }
         count += 1
         bytes += change.bytes
@@ -177,8 +179,8 @@ pub fn render(before: Release, after: Release, compared: Comparison, top: Size) 
     cause_table(before, after, compared),
   ]
   for (name, team) in teams {
-    if team.changes.is_empty() { continue }
-    blocks.push(section(name, team.growth(), largest_rows(team.changes.map(listed_change), top)))
+    if team.items.is_empty() { continue }
+    blocks.push(section(name, team.growth(), largest_rows(team.items.map(listed_change), top)))
   }
 
   overhead = overhead_rows(before, after)
@@ -190,35 +192,38 @@ pub fn render(before: Release, after: Release, compared: Comparison, top: Size) 
   blocks.join("\n")
 }
 
-fn bill_table(before: Release, after: Release, bill: Bill, teams: [(Text, billing.Team)]) -> Text {
+data BilledTeam { name: Str, team: read Team<Line>, billed: Int }
+
+fn bill_table(before: Release, after: Release, bill: Bill, teams: [BilledTeam]) -> Text {
   var rows: List<Row> = [["Team", "Growth", "Billed", "Budget", "Verdict"]]
-  for (name, team) in teams {
-    row: Row = [name, signed(team.growth), signed(team.billed)]
-    rows.push(row + budget_cells(team.budget, billing.excess(team.billed, team.budget)))
+  for each in teams {
+    row: Row = [each.name, signed(each.team.growth()), signed(each.billed)]
+    rows.push(row + budget_cells(each.billed, each.team.budget))
   }
 
   overhead_growth = after.ledger.overhead() - before.ledger.overhead()
   var overhead: Row = ["(overhead)", signed(overhead_growth), signed(bill.overhead)]
-  if bill.overhead_budget is some(budget) {
-    overhead += budget_cells(budget, billing.excess(bill.overhead, budget))
-  }
+  if bill.overhead_budget is some(budget) { overhead += budget_cells(bill.overhead, budget) }
 
   rows.push(overhead)
 
-  total = teams.sum(((_, team)) => team.billed) + bill.overhead
+  total = teams.sum(each => each.billed) + bill.overhead
   rows.push(["Total", signed(after.ledger.size - before.ledger.size), signed(total)])
   unicode.format_table(rows, [:left, :right, :right, :right, :left])
 }
 
 // `top` is how many lines to list for each team.
 pub fn render_bill(before: Release, after: Release, bill: Bill, top: Size) -> Text {
-  var teams = bill.teams.map((name, team) => (copy name, copy team))
-  teams.sort_by(((name, team)) => (-team.billed, name[..]))
+  var teams =
+    bill.teams.map((name, team) => BilledTeam { name, team, billed: billing.billed(team) })
+  teams.sort_by(each => (-each.billed, each.name))
 
   var blocks: List<Text> = [headline(before, after), bill_table(before, after, bill, teams)]
-  for (name, team) in teams {
-    if team.lines.is_empty() { continue }
-    blocks.push(section(name, team.billed, largest_rows(team.lines.map(listed_line), top)))
+  for each in teams {
+    if each.team.items.is_empty() { continue }
+    blocks.push(
+      section(each.name, each.billed, largest_rows(each.team.items.map(listed_line), top))
+    )
   }
 
   blocks.join("\n")

@@ -39,16 +39,9 @@ spec fn is_within_copies(
     })
 }
 
-spec fn is_filed(line: Line, teams: Teams) -> Bool {
-  teams.get(line.team) is some(team) and team.lines.has(line)
-}
-
-// True if `teams` has the figures of `earlier`, and just these lines.
-spec fn has_just(lines: [Line], teams: Teams, earlier: Teams) -> Bool {
-  (every line in lines { is_filed(line, teams) }) and every name, team in teams {
-    earlier.get(name) is some(was)
-      and team.growth == was.growth
-      and team.budget == was.budget
-      and every line in team.lines { lines.has(line) }
+// True if each of these lines is under its team, and no team has any other.
+spec fn has_just(lines: [Line], teams: Teams<Line>) -> Bool {
+  (every line in lines { is_filed(line, line.team, teams) }) and every _, team in teams {
+    every line in team.items { lines.has(line) }
   }
 }
