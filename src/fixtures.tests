@@ -64,9 +64,7 @@ pub fn Pair.compare(self) -> Comparison {
   comparison.compare(@before.ledger, @after.ledger, @after.owners.budgets)
 }
 
-pub fn Pair.bill(self) -> Bill {
-  billing.bill(@before.ledger, @after.ledger, @before.owners, @after.owners, none)
-}
+pub fn Pair.bill(self) -> Bill { billing.bill(@before, @after, none) }
 
 // Writes just these entries, payloads and strings, in this order. The ids count up from 1.
 pub fn spelled_out(

@@ -125,7 +125,7 @@ fn print_bill(
   overhead: Budget?,
 ) -> u8 {
   (before, after) = load_both(old_folder, new_folder)
-  bill = billing.bill(before.ledger, after.ledger, before.owners, after.owners, overhead)
+  bill = billing.bill(before, after, overhead)
   text = report.render_bill(before, after, bill, listing.limit())
   print_report(text, bill.is_within_budgets())
 }
