@@ -1,4 +1,5 @@
-// Invents two releases of a browser, with an example of each way that a release can change.
+// Invents two releases of a browser, with an example of each cause that `compare` gives. No copy is
+// ever split or merged, since the packer stores equal contents once.
 import random
 import xxh
 import ./packer { Body, Draft }
