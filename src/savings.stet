@@ -45,16 +45,7 @@ fn add_user(edit usages: List<Usage>, resource: Resource) {
       == if needs(resource, position) { was.with_user(resource.owner.feature) } else { was }
   }
 
-  for index, part in resource.entry_parts {
-    invariant every position, was in old usages {
-      usages[position]
-        == if (any done in resource.entry_parts[..index] { done == position }) {
-          was.with_user(resource.owner.feature)
-        } else {
-          was
-        }
-    }
-
+  for part in resource.entry_parts {
     usages[part] = usages[part].with_user(resource.owner.feature)
   }
 
